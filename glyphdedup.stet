@@ -6,6 +6,18 @@ must be proved
 must not panic
 must terminate
 
+import ./core/contour
 import ./core/order
 
+// Has the fields `x: i32`, `y: i32` and `on_curve: Bool`.
 pub type Point = order.Point
+
+// A closed loop, whose last point is joined to its first.
+pub type Contour = List<Point>
+
+// Returns the same loop of points, with the start and the direction that put it first in order.
+pub fn canonical_contour(points: [Point]) -> Contour {
+  claim result == contour.canonical(points)
+
+  contour.canonicalize(points)
+}

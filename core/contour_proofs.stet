@@ -1,0 +1,122 @@
+// Why two contours have the same canonical form exactly when they're the same loop.
+
+part of contour
+
+pub proof fn canonical_decides_loop(a: [Point], b: [Point]) {
+  claim (canonical(a) == canonical(b)) == same_loop(a, b)
+
+  if same_loop(a, b) { same_loop_has_same_form(a, b) }
+  if canonical(a) == canonical(b) {
+    canonical_is_same_loop(a)
+    canonical_is_same_loop(b)
+    same_loop_is_symmetric(b, canonical(b))
+    same_loop_is_transitive(a, canonical(a), b)
+  }
+}
+
+pub proof fn canonical_is_same_loop(points: [Point]) {
+  claim same_loop(points, canonical(points))
+
+  prove is_rotation(points, least_rotation(points))
+  prove is_rotation(points.reversed(), least_rotation(points.reversed()))
+}
+
+proof fn same_loop_has_same_form(a: [Point], b: [Point]) {
+  require same_loop(a, b)
+  claim canonical(a) == canonical(b)
+
+  reversed_twice(a)
+  if is_rotation(a, b) {
+    reversal_keeps_rotation(a, b)
+    rotation_has_same_least(a, b)
+    rotation_has_same_least(a.reversed(), b.reversed())
+  } else {
+    reversal_keeps_rotation(a.reversed(), b)
+    rotation_has_same_least(a.reversed(), b)
+    rotation_has_same_least(a, b.reversed())
+  }
+}
+
+// Each one's least rotation is among the other's rotations, so neither comes first.
+proof fn rotation_has_same_least(a: [Point], b: [Point]) {
+  require is_rotation(a, b)
+  claim least_rotation(a) == least_rotation(b)
+
+  rotation_is_symmetric(a, b)
+  prove is_rotation(a, least_rotation(a)) and is_rotation(b, least_rotation(b))
+  rotation_is_transitive(a, b, least_rotation(b))
+  rotation_is_transitive(b, a, least_rotation(a))
+  no_rotation_precedes_least(a, least_rotation(b))
+  no_rotation_precedes_least(b, least_rotation(a))
+}
+
+proof fn no_rotation_precedes_least(points: [Point], other: [Point]) {
+  require is_rotation(points, other)
+  claim not precedes(other, least_rotation(points))
+
+  prove rotated(points, points.size) == rotated(points, 0)
+}
+
+proof fn same_loop_is_symmetric(a: [Point], b: [Point]) {
+  require same_loop(a, b)
+  claim same_loop(b, a)
+
+  if is_rotation(a, b) {
+    rotation_is_symmetric(a, b)
+  } else {
+    reversed_twice(a)
+    reversal_keeps_rotation(a.reversed(), b)
+    rotation_is_symmetric(a, b.reversed())
+  }
+}
+
+proof fn same_loop_is_transitive(a: [Point], b: [Point], c: [Point]) {
+  require same_loop(a, b), same_loop(b, c)
+  claim same_loop(a, c)
+
+  reversed_twice(a)
+  turned = if is_rotation(a, b) { a } else { a.reversed() }
+  if is_rotation(b, c) {
+    rotation_is_transitive(turned, b, c)
+  } else {
+    reversal_keeps_rotation(turned, b)
+    rotation_is_transitive(turned.reversed(), b.reversed(), c)
+  }
+}
+
+proof fn rotation_is_symmetric(a: [Point], b: [Point]) {
+  require is_rotation(a, b)
+  claim is_rotation(b, a)
+
+  prove every start in 0..=a.size {
+    if rotated(a, start) == b { is_rotation(b, a) }
+  } by {
+    rotations_add(a, start, a.size - start)
+    prove rotated(b, a.size - start) == a
+  }
+}
+
+proof fn rotation_is_transitive(a: [Point], b: [Point], c: [Point]) {
+  require is_rotation(a, b), is_rotation(b, c)
+  claim is_rotation(a, c)
+
+  prove every first in 0..=a.size {
+    every second in 0..=a.size {
+      if rotated(a, first) == b and rotated(b, second) == c { is_rotation(a, c) }
+    }
+  } by {
+    rotations_add(a, first, second)
+    prove rotated(a, wrapped(first + second, a.size)) == c
+  }
+}
+
+proof fn reversal_keeps_rotation(a: [Point], b: [Point]) {
+  require is_rotation(a, b)
+  claim is_rotation(a.reversed(), b.reversed())
+
+  prove every start in 0..=a.size {
+    if rotated(a, start) == b { is_rotation(a.reversed(), b.reversed()) }
+  } by {
+    prove rotated(a.reversed(), a.size - start) == b.reversed()
+  }
+}

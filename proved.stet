@@ -1,0 +1,36 @@
+// The rules in NOTES.md that compare several calls, stated on the functions that users call.
+
+must be proved
+
+import ./glyphdedup { Point, canonical_contour }
+import ./core/contour { canonical_decides_loop, canonical_is_same_loop, same_loop }
+import ./core/rotation { rotated }
+
+pub proof fn start_and_direction_are_ignored(points: [Point], start: Int, other: [Point]) {
+  require 0 <= start <= points.size
+  require other == points[start..] + points[..start] or other == points.reversed()
+  claim canonical_contour(other) == canonical_contour(points)
+
+  prove other == rotated(points, start) or other == rotated(points.reversed(), 0)
+
+  canonical_decides_loop(points, other)
+}
+
+pub proof fn canonical_contour_is_unchanged(points: [Point]) {
+  claim canonical_contour(canonical_contour(points)) == canonical_contour(points)
+
+  canonical_is_same_loop(points)
+  canonical_decides_loop(points, canonical_contour(points))
+}
+
+pub proof fn canonical_contour_keeps_the_loop(points: [Point]) {
+  claim same_loop(points, canonical_contour(points))
+
+  canonical_is_same_loop(points)
+}
+
+pub proof fn only_the_same_loop_has_the_same_form(a: [Point], b: [Point]) {
+  claim (canonical_contour(a) == canonical_contour(b)) == same_loop(a, b)
+
+  canonical_decides_loop(a, b)
+}
