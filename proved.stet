@@ -2,8 +2,9 @@
 
 must be proved
 
-import ./glyphdedup { Point, canonical_contour }
+import ./glyphdedup { Contour, Point, canonical_contour, canonical_glyph }
 import ./core/contour { canonical_decides_loop, canonical_is_same_loop, same_loop }
+import ./core/outline { form_decides_outline, same_outline }
 import ./core/rotation { rotated }
 
 pub proof fn start_and_direction_are_ignored(points: [Point], start: Int, other: [Point]) {
@@ -33,4 +34,10 @@ pub proof fn only_the_same_loop_has_the_same_form(a: [Point], b: [Point]) {
   claim (canonical_contour(a) == canonical_contour(b)) == same_loop(a, b)
 
   canonical_decides_loop(a, b)
+}
+
+pub proof fn only_the_same_outline_has_the_same_form(a: [Contour], b: [Contour]) {
+  claim (canonical_glyph(a) == canonical_glyph(b)) == same_outline(a, b)
+
+  form_decides_outline(a, canonical_glyph(a), b, canonical_glyph(b))
 }

@@ -13,3 +13,14 @@ pub fn spellings(points: [Point]) -> List<List<Point>> {
 
   found
 }
+
+// Pairs each contour of one glyph with a spelling of it in the other.
+pub fn is_same_outline(a: [List<Point>], b: [List<Point>]) -> Bool {
+  var unpaired = copy b
+  for points in a {
+    at = unpaired.find_where(other => spellings(points).has(other)) else return false
+    _ = unpaired.remove(at)
+  }
+
+  unpaired.is_empty()
+}

@@ -1,5 +1,6 @@
-// Contours for the tests to share.
+// Contours and glyphs for the tests to share.
 
+import random
 import ./order { Point }
 
 pub fn on(x: i32, y: i32) -> Point { Point { x, y, on_curve: true } }
@@ -19,4 +20,28 @@ pub fn small_contours(max_size: Size) -> List<List<Point>> {
   }
 
   contours
+}
+
+// Stores the same outline another way, with each contour's start, direction and place chosen anew.
+pub fn scrambled(glyph: [List<Point>], edit rng: random.Rng) -> List<List<Point>> {
+  var contours = List<List<Point>>()
+  for points in glyph {
+    moved = restarted(points, rng.below(points.size + 1))
+    contours.push(if rng.below(2) == 0 { moved } else { moved.reversed() })
+  }
+
+  rng.shuffle(edit contours)
+  contours
+}
+
+// Every glyph of up to two contours that have up to `max_size` points each.
+pub fn small_glyphs(max_size: Size) -> List<List<List<Point>>> {
+  contours = small_contours(max_size)
+  var glyphs: List<List<List<Point>>> = [[]]
+  for first in contours {
+    glyphs.push([first])
+    for second in contours { glyphs.push([first, second]) }
+  }
+
+  glyphs
 }

@@ -1,0 +1,74 @@
+// A glyph's canonical form, which is its canonical contours in order.
+
+import ./contour { canonical, canonical_decides_loop, same_loop }
+import ./order { Point, is_before, precedes }
+
+pub type Contours = List<List<Point>>
+
+pub fn canonicalize(glyph: [List<Point>]) -> Contours {
+  claim is_form_of(result, glyph)
+
+  var form = glyph.map(points => contour.canonicalize(points))
+  prove form == canonical_contours(glyph)
+  form.sort_with((a, b) => is_before(a, b))
+  form
+}
+
+// The rest of this file is only for the proofs.
+
+// Whether two glyphs have the same loops, and as many of each. It says what a user means by "the
+// same outline", and doesn't depend on canonical forms.
+pub spec fn same_outline(a: [List<Point>], b: [List<Point>]) -> Bool {
+  every points in a + b { copies_in(a, points) == copies_in(b, points) }
+}
+
+pub spec fn copies_in(glyph: [List<Point>], points: [Point]) -> Int {
+  glyph.count(other => same_loop(points, other))
+}
+
+pub spec fn is_form_of(form: [List<Point>], glyph: [List<Point>]) -> Bool {
+  is_permutation(form, canonical_contours(glyph)) and form.sorted((a, b) => precedes(a, b))
+}
+
+spec fn canonical_contours(glyph: [List<Point>]) -> List<List<Point>> {
+  glyph.map(points => canonical(points))
+}
+
+pub proof fn form_decides_outline(
+  a: [List<Point>],
+  a_form: [List<Point>],
+  b: [List<Point>],
+  b_form: [List<Point>],
+) {
+  require is_form_of(a_form, a), is_form_of(b_form, b)
+  claim (a_form == b_form) == same_outline(a, b)
+
+  contours_decide_outline(a, b)
+  if same_outline(a, b) {
+    prove is_permutation(a_form, b_form)
+    permutation_sorted(a_form, b_form, (first, second) => precedes(first, second))
+  }
+}
+
+proof fn contours_decide_outline(a: [List<Point>], b: [List<Point>]) {
+  claim is_permutation(canonical_contours(a), canonical_contours(b)) == same_outline(a, b)
+
+  prove every points in a + b {
+    copies_in(a, points) == canonical_contours(a).count_of(canonical(points))
+      and copies_in(b, points) == canonical_contours(b).count_of(canonical(points))
+  } by {
+    copies_are_counted_by_form(a, points)
+    copies_are_counted_by_form(b, points)
+  }
+
+  prove canonical_contours(a) + canonical_contours(b) == canonical_contours(a + b)
+}
+
+proof fn copies_are_counted_by_form(glyph: [List<Point>], points: [Point]) {
+  claim copies_in(glyph, points) == canonical_contours(glyph).count_of(canonical(points))
+
+  if glyph.last() is some(last) {
+    copies_are_counted_by_form(glyph[..glyph.size - 1], points)
+    canonical_decides_loop(points, last)
+  }
+}
