@@ -7,6 +7,7 @@ must not panic
 must terminate
 
 import ./core/contour
+import ./core/fingerprint
 import ./core/order
 import ./core/outline
 
@@ -17,6 +18,9 @@ pub type Point = order.Point
 pub type Contour = List<Point>
 
 pub type Glyph = List<Contour>
+
+// The secret that fingerprints depend on.
+pub type RunKey = fingerprint.RunKey
 
 // Returns the same loop of points, with the start and the direction that put it first in order.
 pub fn canonical_contour(points: [Point]) -> Contour {
@@ -33,4 +37,17 @@ pub fn canonical_glyph(glyph: [Contour]) -> Glyph {
   claim outline.is_form_of(result, glyph)
 
   outline.canonicalize(glyph)
+}
+
+// Draws a key at random. Fingerprints can only be compared if they were made with the same key.
+pub fn new_run_key() -> RunKey uses Random.bytes { fingerprint.new_key() }
+
+// Returns a hash of the contour's canonical form. Different contours may share one by chance.
+pub fn contour_fingerprint(key: RunKey, points: [Point]) -> u64 {
+  fingerprint.of_contour(key, canonical_contour(points))
+}
+
+// Returns a hash of the glyph's canonical form. Different outlines may share one by chance.
+pub fn glyph_fingerprint(key: RunKey, glyph: [Contour]) -> u64 {
+  fingerprint.of_glyph(key, canonical_glyph(glyph))
 }

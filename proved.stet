@@ -2,7 +2,7 @@
 
 must be proved
 
-import ./glyphdedup { Contour, Point, canonical_contour, canonical_glyph }
+import ./glyphdedup { Contour, Point, RunKey, canonical_contour, canonical_glyph }
 import ./core/contour { canonical_decides_loop, canonical_is_same_loop, same_loop }
 import ./core/outline { form_decides_outline, same_outline }
 import ./core/rotation { rotated }
@@ -40,4 +40,18 @@ pub proof fn only_the_same_outline_has_the_same_form(a: [Contour], b: [Contour])
   claim (canonical_glyph(a) == canonical_glyph(b)) == same_outline(a, b)
 
   form_decides_outline(a, canonical_glyph(a), b, canonical_glyph(b))
+}
+
+pub proof fn same_loop_has_the_same_fingerprint(key: RunKey, a: [Point], b: [Point]) {
+  require same_loop(a, b)
+  claim glyphdedup.contour_fingerprint(key, a) == glyphdedup.contour_fingerprint(key, b)
+
+  canonical_decides_loop(a, b)
+}
+
+pub proof fn same_outline_has_the_same_fingerprint(key: RunKey, a: [Contour], b: [Contour]) {
+  require same_outline(a, b)
+  claim glyphdedup.glyph_fingerprint(key, a) == glyphdedup.glyph_fingerprint(key, b)
+
+  only_the_same_outline_has_the_same_form(a, b)
 }

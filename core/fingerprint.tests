@@ -1,0 +1,33 @@
+import ./samples { off, on, small_glyphs }
+
+test "a point is hashed as x, y and its flag" {
+  expect encode([on(1, -2), off(0x0102_0304, 0)])
+    == [1, 0, 0, 0, 0xfe, 0xff, 0xff, 0xff, 1, 4, 3, 2, 1, 0, 0, 0, 0, 0]
+}
+
+test "every byte of the key affects a fingerprint" {
+  zero = RunKey { bytes: [0; 16] }
+  var other = copy zero
+  other.bytes[each(0..16)] = 1
+  expect of_contour(other, [on(1, 2)]) != of_contour(zero, [on(1, 2)])
+  expect of_glyph(other, [[on(1, 2)]]) != of_glyph(zero, [[on(1, 2)]])
+}
+
+test "a key is 16 fresh random bytes" {
+  Random.bytes.answer_next(List.filled_by(16, at => u8(at)))
+  key = new_key()
+  expect key.bytes == [0, 1, 2, 3, 4, 5, 6, 7, 8, 9, 10, 11, 12, 13, 14, 15]
+  expect new_key().bytes != key.bytes
+}
+
+test "glyphs that are crafted to be alike don't share a fingerprint" {
+  // These differ in a flag, in where one contour ends, or in their empty and repeated contours.
+  var glyphs = small_glyphs(3)
+  for copies in 3..200 {
+    glyphs.push(List.filled(copies, List<Point>()))
+    glyphs.push(List.filled(copies, [on(0, 0)].list()))
+  }
+
+  key = new_key()
+  expect Set.of(glyphs.map(glyph => of_glyph(key, glyph))).size == glyphs.size
+}
