@@ -8,6 +8,7 @@ must terminate
 
 import ./core/contour
 import ./core/fingerprint
+import ./core/grouping
 import ./core/order
 import ./core/outline
 
@@ -21,6 +22,19 @@ pub type Glyph = List<Contour>
 
 // The secret that fingerprints depend on.
 pub type RunKey = fingerprint.RunKey
+
+// Has the fields `groups: List<List<Int>>` and `group_of: List<Int>`.
+pub type Grouping = grouping.Grouping
+
+// Groups the glyphs that have the same outline. Each call draws its own key, which has no effect on
+// the result. Store the first glyph of each group as you passed it, and point the rest at that one.
+pub fn group_glyphs(glyphs: [Glyph]) -> Grouping uses Random.bytes {
+  claim grouping.is_partition(result, glyphs.size)
+  claim grouping.matches_outlines(result, glyphs)
+
+  key = new_run_key()
+  grouping.group(glyphs, form => fingerprint.of_glyph(key, form))
+}
 
 // Returns the same loop of points, with the start and the direction that put it first in order.
 pub fn canonical_contour(points: [Point]) -> Contour {

@@ -1,6 +1,6 @@
 import random
-import ./core/model { spellings }
-import ./core/samples { off, on, scrambled }
+import ./core/model { plain_groups, spellings }
+import ./core/samples { off, on, restarted, scrambled }
 
 test "all the spellings of a contour have one fingerprint" (points: Contour) {
   key = new_run_key()
@@ -15,4 +15,83 @@ test "how a glyph is stored doesn't change its fingerprint" (glyph: Glyph, seed:
   expected = glyph_fingerprint(key, glyph)
   expect glyph_fingerprint(key, scrambled(glyph, edit rng)) == expected
   expect glyph_fingerprint(key, glyph + [[on(0, 0)]]) != expected
+}
+
+fn square(left: i32, side: i32) -> Contour {
+  [on(left, left), on(left, left + side), on(left + side, left + side), on(left + side, left)]
+}
+
+test "glyphs that are stored differently are merged, and the others aren't" {
+  outer = square(0, 90)
+  inner = square(30, 30).reversed()
+  grouping = group_glyphs([
+    [outer, inner],
+    [outer],
+    [],
+    [restarted(inner, 3).reversed(), restarted(outer, 1).reversed()],
+    [],
+    [restarted(outer, 2)],
+  ])
+
+  expect grouping.groups == [[0, 3], [1, 5], [2, 4]]
+  expect grouping.group_of == [0, 1, 2, 0, 2, 1]
+}
+
+test "a font with no glyphs has no groups" {
+  expect group_glyphs([]) == Grouping { groups: [], group_of: [] }
+}
+
+test "a glyph isn't merged with one that's nearly the same" {
+  box = square(0, 9)
+  near: Glyph = each(
+    [square(1, 9)],                      // It's moved.
+    [[box[0], box[2], box[1], box[3]]],  // The same points are joined differently.
+    [[off(0, 0), box[1], box[2], box[3]]],
+    [box + [box[0]]],
+    [box + box],
+    [box, box],
+    [box, []],
+    [copy box[..2], copy box[2..]],
+  )
+
+  expect group_glyphs([[box], near]).groups == [[0], [1]]
+}
+
+test "coordinates at the ends of their range are told apart" {
+  (low, high) = (i32.min_value(), i32.max_value())
+  wide = [on(low, high), on(high, low), on(high, high)].list()
+  other = [on(low, low), on(high, low), on(high, high)].list()
+  expect group_glyphs([[wide], [other], [wide.reversed()]]).groups == [[0, 2], [1]]
+}
+
+// This is the first open question in NOTES.md.
+test "reversing only a glyph's inner contour doesn't keep it out of the group" {
+  ring: Glyph = [square(0, 90), square(30, 30).reversed()]
+  solid: Glyph = [square(0, 90), square(30, 30)]
+  expect group_glyphs([ring, solid]).groups == [[0, 1]]
+}
+
+test "a font is grouped as the model groups it" (
+  outlines: List<Glyph>,
+  picks: List<u8>,
+  seed: u32,
+) {
+  var rng = random.new(seed), glyphs = copy outlines
+  for pick in picks {
+    if not outlines.is_empty() {
+      glyphs.push(scrambled(outlines[Int(pick) % outlines.size], edit rng))
+    }
+  }
+
+  rng.shuffle(edit glyphs)
+  grouping = group_glyphs(glyphs)
+  expect grouping.groups == plain_groups(glyphs)
+  expect grouping.group_of.size == glyphs.size
+  for glyph, number in grouping.group_of { expect grouping.groups[number].has(glyph) }
+}
+
+test "each call draws a key of its own" {
+  _ = group_glyphs([[square(0, 9)]])
+  _ = group_glyphs([[square(0, 9)]])
+  expect Random.bytes.calls.size == 2
 }

@@ -24,3 +24,17 @@ pub fn is_same_outline(a: [List<Point>], b: [List<Point>]) -> Bool {
 
   unpaired.is_empty()
 }
+
+// Compares each glyph with the first of every group so far.
+pub fn plain_groups(glyphs: [List<List<Point>>]) -> List<List<Int>> {
+  var groups = List<List<Int>>()
+  for index, glyph in glyphs {
+    if groups.find_where(members => is_same_outline(glyphs[members[0]], glyph)) is some(at) {
+      groups[at].push(index)
+    } else {
+      groups.push([index])
+    }
+  }
+
+  groups
+}

@@ -1,0 +1,96 @@
+// Sorts glyphs into groups, with a hash table of the canonical forms that have been seen.
+
+import ./outline { Contours, form_decides_outline, is_form_of, same_outline }
+
+// A glyph is named by its position in the input, and a group by its position in `groups`.
+pub data Grouping {
+  // The glyphs of each group in ascending order. Groups are in the order of their first glyphs.
+  groups: List<List<Int>>,
+  // The group of each glyph.
+  group_of: List<Int>,
+}
+
+// The fingerprint only decides which forms are compared, so a poor one costs time and nothing else.
+pub fn group(glyphs: [Contours], fingerprint_of: pure fn(Contours) -> u64) -> Grouping {
+  claim is_partition(result, glyphs.size)
+  claim matches_outlines(result, glyphs)
+
+  var grouping = Grouping { groups: [], group_of: [] }
+  var forms = List<Contours>()         // One for each group.
+  var buckets = Map<u64, List<Int>>()  // The groups that have each fingerprint.
+  for index, glyph in glyphs {
+    invariant is_partition(grouping, index) and forms.size == grouping.groups.size
+    invariant every done in 0..index { is_form_of(forms[grouping.group_of[done]], glyphs[done]) }
+    invariant forms.all_distinct(form => form)
+    invariant every _, listed in buckets {
+      every number in listed { 0 <= number < forms.size }
+    }
+
+    invariant every number, form in forms {
+      buckets.get(fingerprint_of(form)) is some(listed) and listed.has(number)
+    }
+
+    form = outline.canonicalize(glyph)
+    edit bucket = buckets.get_or_insert(fingerprint_of(form), [])
+    if bucket.first_where(number => forms[number] == form) is some(number) {
+      grouping.add(number)
+    } else {
+      bucket.push(forms.size)
+      grouping.add(forms.size)
+      forms.push(form)
+    }
+  }
+
+  prove every a in 0..glyphs.size {
+    every b in 0..glyphs.size {
+      (grouping.group_of[a] == grouping.group_of[b]) == same_outline(glyphs[a], glyphs[b])
+    }
+  } by {
+    form_decides_outline(
+      glyphs[a],
+      forms[grouping.group_of[a]],
+      glyphs[b],
+      forms[grouping.group_of[b]],
+    )
+  }
+
+  grouping
+}
+
+// Puts the next glyph in a group, which is a new one if `number` is just past the last.
+fn Grouping.add(edit self, number: Int) {
+  require 0 <= number <= @groups.size
+  claim @group_of == old @group_of + [number]
+  claim @groups.size == max(old @groups.size, number + 1)
+  claim if is_partition(old self, old @group_of.size) { is_partition(self, @group_of.size) }
+
+  if number == @groups.size { @groups.push([]) }
+  @groups[number].push(@group_of.size)
+  @group_of.push(number)
+}
+
+// The rest of this file is only for the proofs.
+
+// Each of `count` glyphs is listed once, in the group that `group_of` names, and nothing else is.
+pub spec fn is_partition(grouping: Grouping, count: Int) -> Bool {
+  groups = grouping.groups
+  grouping.group_of.size == count
+    and (every glyph, number in grouping.group_of {
+      0 <= number < groups.size and groups[number].has(glyph)
+    })
+    and (every number, members in groups {
+      members.size > 0
+        and members.strictly_sorted((a, b) => a < b)
+        and every glyph in members { 0 <= glyph < count and grouping.group_of[glyph] == number }
+    })
+    and groups.strictly_sorted((a, b) => (a.first() else 0) < (b.first() else 0))
+}
+
+// Two glyphs share a group exactly when they have the same outline.
+pub spec fn matches_outlines(grouping: Grouping, glyphs: [Contours]) -> Bool {
+  grouping.group_of.size == glyphs.size and every a in 0..glyphs.size {
+    every b in 0..glyphs.size {
+      (grouping.group_of[a] == grouping.group_of[b]) == same_outline(glyphs[a], glyphs[b])
+    }
+  }
+}
