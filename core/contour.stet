@@ -8,11 +8,61 @@ part contour_proofs
 pub fn canonicalize(points: [Point]) -> List<Point> {
   claim result == canonical(points)
 
+  // Nearly every real contour is settled by its least point and that point's two neighbors.
+  start = sole_least_point(points) else return search_both_ways(points)
+  next = points[if start + 1 < points.size { start + 1 } else { 0 }]
+  previous = points[if start > 0 { start - 1 } else { points.size - 1 }]
+  if next == previous { return search_both_ways(points) }
+
+  proof neighbors_decide_form(points, start)
+  if next < previous { return cut_at(points, start) }
+  var backward = cut_at(points, start + 1)
+  backward.reverse()
+  backward
+}
+
+fn search_both_ways(points: [Point]) -> List<Point> {
+  claim result == canonical(points)
+
   var forward = copy points, backward = points.reversed()
   forward.rotate_left(least_start(forward))
   backward.rotate_left(least_start(backward))
   if is_before(backward, forward) { backward } else { forward }
 }
+
+// Finds the point with the least position, unless another has that position too.
+fn sole_least_point(points: [Point]) -> Size? {
+  claim if result is some(start) { is_sole_least(points, start) }
+
+  var least = position(try points.first()), start = 0, runner_up = Int.max_value()
+  for at in 1..points.size {
+    invariant 0 <= start < at and least == position(points[start])
+    invariant every other in 0..at { other == start or position(points[other]) >= runner_up }
+
+    here = position(points[at])
+    runner_up = min(runner_up, max(least, here))
+    start = if here < least { at } else { start }
+    least = min(least, here)
+  }
+
+  if least < runner_up { start } else { none }
+}
+
+// Packs x and y into one number that sorts as they do, so that comparing takes no branch.
+fn position(point: Point) -> Int { Int(point.x) * (1 << 32) + (Int(point.y) + (1 << 31)) }
+
+fn cut_at(points: [Point], start: Size) -> List<Point> {
+  require start <= points.size
+  claim result == rotated(points, start)
+
+  var moved = List<Point>()
+  moved.reserve(points.size)
+  moved.extend(points[start..])
+  moved.extend(points[..start])
+  moved
+}
+
+// The rest of this file is only for the proofs.
 
 // Whether `b` is `a` with any start point, and running either way.
 pub spec fn same_loop(a: [Point], b: [Point]) -> Bool {
@@ -32,4 +82,8 @@ pub spec fn canonical(points: [Point]) -> List<Point> {
 
 spec fn least_rotation(points: [Point]) -> List<Point> {
   rotated(points, first_least_start(points, points.size))
+}
+
+spec fn is_sole_least(points: [Point], start: Int) -> Bool {
+  0 <= start < points.size and every at, point in points { at == start or points[start] < point }
 }

@@ -26,3 +26,10 @@ test "all the spellings of a contour get the same form" (points: List<Point>) {
   least = all.min()
   for spelling in all { expect canonicalize(spelling) == least }
 }
+
+test "points at the ends of the range are put in order" {
+  (low, high) = (i32.min_value(), i32.max_value())
+  corners = [on(low, low), on(low, high), on(low + 1, low), on(high, low), on(high, high)]
+  points = [corners[each(0..5)], corners[each(0..5)], corners[each(0..5)]]
+  expect canonicalize(points) == spellings(points).min()
+}

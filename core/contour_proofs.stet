@@ -1,4 +1,5 @@
-// Why two contours have the same canonical form exactly when they're the same loop.
+// Why two contours have the same canonical form exactly when they're the same loop, and why the
+// fast path finds that form.
 
 part of contour
 
@@ -119,4 +120,31 @@ proof fn reversal_keeps_rotation(a: [Point], b: [Point]) {
   } by {
     prove rotated(a.reversed(), a.size - start) == b.reversed()
   }
+}
+
+// Both directions start at the least point, so they first differ at its neighbors.
+proof fn neighbors_decide_form(points: [Point], start: Int) {
+  require is_sole_least(points, start)
+
+  spec next = points[wrapped(start + 1, points.size)]
+  spec previous = points[wrapped(start + points.size - 1, points.size)]
+
+  claim if next < previous { canonical(points) == rotated(points, start) }
+  claim if previous < next { canonical(points) == rotated(points, start + 1).reversed() }
+
+  mirrored = points.size - 1 - start
+  sole_least_is_the_start(points, start)
+  sole_least_is_the_start(points.reversed(), mirrored)
+  prove rotated(points.reversed(), mirrored) == rotated(points, start + 1).reversed()
+  prove if next != previous {
+    order.first_difference(least_rotation(points.reversed()), least_rotation(points)) == 1
+  }
+}
+
+proof fn sole_least_is_the_start(points: [Point], start: Int) {
+  require is_sole_least(points, start)
+  claim least_rotation(points) == rotated(points, start)
+
+  prove not precedes(rotated(points, start), least_rotation(points))
+  prove least_rotation(points)[0] == points[start]
 }
