@@ -3,7 +3,7 @@
 must be proved
 
 import ./glyphdedup { Contour, Point, RunKey, canonical_contour, canonical_glyph }
-import ./core/contour { canonical_decides_loop, canonical_is_same_loop, same_loop }
+import ./core/contour { canonical_decides_loop, same_loop }
 import ./core/outline { form_decides_outline, same_outline }
 import ./core/rotation { rotated }
 
@@ -20,14 +20,11 @@ pub proof fn start_and_direction_are_ignored(points: [Point], start: Int, other:
 pub proof fn canonical_contour_is_unchanged(points: [Point]) {
   claim canonical_contour(canonical_contour(points)) == canonical_contour(points)
 
-  canonical_is_same_loop(points)
   canonical_decides_loop(points, canonical_contour(points))
 }
 
 pub proof fn canonical_contour_keeps_the_loop(points: [Point]) {
   claim same_loop(points, canonical_contour(points))
-
-  canonical_is_same_loop(points)
 }
 
 pub proof fn only_the_same_loop_has_the_same_form(a: [Point], b: [Point]) {

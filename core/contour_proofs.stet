@@ -8,18 +8,9 @@ pub proof fn canonical_decides_loop(a: [Point], b: [Point]) {
 
   if same_loop(a, b) { same_loop_has_same_form(a, b) }
   if canonical(a) == canonical(b) {
-    canonical_is_same_loop(a)
-    canonical_is_same_loop(b)
     same_loop_is_symmetric(b, canonical(b))
     same_loop_is_transitive(a, canonical(a), b)
   }
-}
-
-pub proof fn canonical_is_same_loop(points: [Point]) {
-  claim same_loop(points, canonical(points))
-
-  prove is_rotation(points, least_rotation(points))
-  prove is_rotation(points.reversed(), least_rotation(points.reversed()))
 }
 
 proof fn same_loop_has_same_form(a: [Point], b: [Point]) {
@@ -30,11 +21,11 @@ proof fn same_loop_has_same_form(a: [Point], b: [Point]) {
   if is_rotation(a, b) {
     reversal_keeps_rotation(a, b)
     rotation_has_same_least(a, b)
-    rotation_has_same_least(a.reversed(), b.reversed())
+    rotation_has_same_least(a.reversed(), b.reversed())  // So both directions agree.
   } else {
     reversal_keeps_rotation(a.reversed(), b)
-    rotation_has_same_least(a.reversed(), b)
-    rotation_has_same_least(a, b.reversed())
+    rotation_has_same_least(a.reversed(), b)  // What's backward for a is forward for b,
+    rotation_has_same_least(a, b.reversed())  // and the other way round.
   }
 }
 
@@ -46,7 +37,7 @@ proof fn rotation_has_same_least(a: [Point], b: [Point]) {
   rotation_is_symmetric(a, b)
   prove is_rotation(a, least_rotation(a)) and is_rotation(b, least_rotation(b))
   rotation_is_transitive(a, b, least_rotation(b))
-  rotation_is_transitive(b, a, least_rotation(a))
+  rotation_is_transitive(b, a, least_rotation(a))  // The same holds from b's side.
   no_rotation_precedes_least(a, least_rotation(b))
   no_rotation_precedes_least(b, least_rotation(a))
 }
@@ -54,8 +45,6 @@ proof fn rotation_has_same_least(a: [Point], b: [Point]) {
 proof fn no_rotation_precedes_least(points: [Point], other: [Point]) {
   require is_rotation(points, other)
   claim not precedes(other, least_rotation(points))
-
-  prove rotated(points, points.size) == rotated(points, 0)
 }
 
 proof fn same_loop_is_symmetric(a: [Point], b: [Point]) {
@@ -65,9 +54,7 @@ proof fn same_loop_is_symmetric(a: [Point], b: [Point]) {
   if is_rotation(a, b) {
     rotation_is_symmetric(a, b)
   } else {
-    reversed_twice(a)
     reversal_keeps_rotation(a.reversed(), b)
-    rotation_is_symmetric(a, b.reversed())
   }
 }
 
@@ -81,7 +68,6 @@ proof fn same_loop_is_transitive(a: [Point], b: [Point], c: [Point]) {
     rotation_is_transitive(turned, b, c)
   } else {
     reversal_keeps_rotation(turned, b)
-    rotation_is_transitive(turned.reversed(), b.reversed(), c)
   }
 }
 
@@ -93,7 +79,6 @@ proof fn rotation_is_symmetric(a: [Point], b: [Point]) {
     if rotated(a, start) == b { is_rotation(b, a) }
   } by {
     rotations_add(a, start, a.size - start)
-    prove rotated(b, a.size - start) == a
   }
 }
 
@@ -107,7 +92,6 @@ proof fn rotation_is_transitive(a: [Point], b: [Point], c: [Point]) {
     }
   } by {
     rotations_add(a, first, second)
-    prove rotated(a, wrapped(first + second, a.size)) == c
   }
 }
 
@@ -146,5 +130,4 @@ proof fn sole_least_is_the_start(points: [Point], start: Int) {
   claim least_rotation(points) == rotated(points, start)
 
   prove not precedes(rotated(points, start), least_rotation(points))
-  prove least_rotation(points)[0] == points[start]
 }

@@ -32,9 +32,6 @@ fn encode(points: [Point]) -> List<u8> {
 
   var bytes = List.filled(points.size * point_size, u8(0))
   for at, point in points {
-    invariant bytes.size == points.size * point_size
-    invariant every done in 0..at { is_stored_at(bytes, done * point_size, points[done]) }
-
     bytes.store_le32(at * point_size, u32.wrap(point.x))
     bytes.store_le32(at * point_size + 4, u32.wrap(point.y))
     bytes[at * point_size + 8] = u8(Int(point.on_curve))

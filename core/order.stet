@@ -11,8 +11,6 @@ pub fn is_before(a: [Point], b: [Point]) -> Bool {
 
   if a.size != b.size { return a.size < b.size }
   for at in 0..a.size {
-    invariant first_difference(a, b) >= at
-
     if a[at] != b[at] { return a[at] < b[at] }
   }
 

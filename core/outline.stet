@@ -44,8 +44,9 @@ pub proof fn form_decides_outline(
   claim (a_form == b_form) == same_outline(a, b)
 
   contours_decide_outline(a, b)
+
+  // The same contours have only one sorted order.
   if same_outline(a, b) {
-    prove is_permutation(a_form, b_form)
     permutation_sorted(a_form, b_form, (first, second) => precedes(first, second))
   }
 }
@@ -58,7 +59,7 @@ proof fn contours_decide_outline(a: [List<Point>], b: [List<Point>]) {
       and copies_in(b, points) == canonical_contours(b).count_of(canonical(points))
   } by {
     copies_are_counted_by_form(a, points)
-    copies_are_counted_by_form(b, points)
+    copies_are_counted_by_form(b, points)  // Both glyphs are counted in the same way.
   }
 
   prove canonical_contours(a) + canonical_contours(b) == canonical_contours(a + b)

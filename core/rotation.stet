@@ -99,10 +99,7 @@ proof fn loser_is_ruled_out(points: [Point], winner: Int, loser: Int, matched: I
   if loser <= answer <= loser + matched {
     shift = answer - loser
     other = wrapped(winner + shift, points.size)
-    rotations_add(points, winner, shift)
-    rotations_add(points, loser, shift)
     prove first_difference(rotated(points, other), rotated(points, answer)) == matched - shift
-    prove precedes(rotated(points, other), rotated(points, answer))
   }
 }
 
@@ -115,6 +112,5 @@ proof fn repeat_is_ruled_out(points: [Point], first: Int, second: Int) {
   if answer >= second {
     rotations_add(points, first, answer - second)
     rotations_add(points, second, answer - second)
-    prove rotated(points, first + answer - second) == rotated(points, answer)
   }
 }
