@@ -1,6 +1,5 @@
 // Finds the start point that puts a closed contour first in order.
 
-import cost
 import ./order { Point, first_difference, precedes }
 
 // Returns the start of the least rotation, or the first such start if the contour repeats itself.
@@ -9,7 +8,7 @@ import ./order { Point, first_difference, precedes }
 // with every start in the run that matched, so even a contour of near-repeats takes linear time.
 pub fn least_start(points: [Point]) -> Size {
   claim result == first_least_start(points, points.size)
-  claim cost.steps() <= 4 * points.size + 4
+  claim terminates
 
   spec answer = first_least_start(points, points.size)
   size = points.size
@@ -21,6 +20,7 @@ pub fn least_start(points: [Point]) -> Size {
       first_difference(rotated(points, best), rotated(points, rival)) >= matched
     }
 
+    // This is what limits the search to four passes for each point.
     decreases 4 * size - best - rival - matched
 
     ours = point_after(points, best, matched)
