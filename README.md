@@ -40,7 +40,7 @@ Coordinates are `i32`s. No call can fail. demo/main.stet is a longer example, wh
 - Two glyphs are in the same group exactly when they match, whatever the key and even if fingerprints collide.
 - Every glyph is in exactly one group, once. No group is empty, `groups` and `group_of` agree, and both are in the order of the input.
 - Different contours give SipHash different bytes.
-- Every call ends, and none panics, unless memory runs out. The search for a contour's start compares at most four pairs of points for each point, in each direction.
+- Every call ends, and none panics, unless memory runs out. The search for a contour's start compares at most three pairs of points for each point, in each direction.
 
 The rules about several calls are in proved.stet, and the others are on the functions in glyphdedup.stet and core/.
 

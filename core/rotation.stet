@@ -11,6 +11,7 @@ pub fn least_start(points: [Point]) -> Size {
   claim terminates
 
   spec answer = first_least_start(points, points.size)
+  spec var passes = 0
   size = points.size
   var best = 0, rival = 1, matched = 0
   while rival < size and matched < size {
@@ -20,9 +21,9 @@ pub fn least_start(points: [Point]) -> Size {
       first_difference(rotated(points, best), rotated(points, rival)) >= matched
     }
 
-    // This is what limits the search to four passes for each point.
-    decreases 4 * size - best - rival - matched
+    invariant passes < best + rival + matched and passes <= 3 * size
 
+    spec passes += 1
     ours = point_after(points, best, matched)
     theirs = point_after(points, rival, matched)
     if ours == theirs {
@@ -38,6 +39,9 @@ pub fn least_start(points: [Point]) -> Size {
       matched = 0
     }
   }
+
+  // No contour can make the search slow.
+  prove passes <= 3 * size
 
   proof if rival < size { repeat_is_ruled_out(points, best, rival) }
   best
