@@ -58,10 +58,14 @@ pub fn new_run_key() -> RunKey uses Random.bytes { fingerprint.new_key() }
 
 // Returns a hash of the contour's canonical form. Different contours may share one by chance.
 pub fn contour_fingerprint(key: RunKey, points: [Point]) -> u64 {
+  claim result == fingerprint.contour_hash(key, 0, canonical_contour(points))
+
   fingerprint.of_contour(key, canonical_contour(points))
 }
 
 // Returns a hash of the glyph's canonical form. Different outlines may share one by chance.
 pub fn glyph_fingerprint(key: RunKey, glyph: [Contour]) -> u64 {
+  claim result == fingerprint.glyph_hash(key, canonical_glyph(glyph))
+
   fingerprint.of_glyph(key, canonical_glyph(glyph))
 }

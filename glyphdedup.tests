@@ -17,6 +17,15 @@ test "how a glyph is stored doesn't change its fingerprint" (glyph: Glyph, seed:
   expect glyph_fingerprint(key, glyph + [[on(0, 0)]]) != expected
 }
 
+// The expected values came from another implementation of SipHash-1-3.
+test "a fingerprint is the SipHash of the canonical form, under the bytes that were drawn" {
+  Random.bytes.answer_next(List.filled_by(16, at => u8(at)))
+  key = new_run_key()
+  arch: Contour = [off(50, 90), on(-5, 0), on(100, 0)]
+  expect contour_fingerprint(key, arch) == 0xdb45_9fbb_f3ee_69a5
+  expect glyph_fingerprint(key, [arch, [], [off(7, 7)]]) == 0x35a7_e22c_5dff_8ace
+}
+
 fn square(left: i32, side: i32) -> Contour {
   [on(left, left), on(left, left + side), on(left + side, left + side), on(left + side, left)]
 }

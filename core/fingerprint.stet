@@ -1,6 +1,6 @@
 // Keyed hashes of canonical forms.
 
-import siphash { siphash13 }
+import siphash { siphash13, siphash_with_prefix_spec }
 import ./order { Point }
 
 const point_size = 9
@@ -15,13 +15,24 @@ pub fn new_key() -> RunKey {
   RunKey { bytes }
 }
 
-pub fn of_contour(key: RunKey, points: [Point]) -> u64 { siphash13(key.bytes, 0, encode(points)) }
+pub fn of_contour(key: RunKey, points: [Point]) -> u64 {
+  claim result == contour_hash(key, 0, points)
+
+  siphash13(key.bytes, 0, encode(points))
+}
 
 // Each contour is hashed along with the hash of those before it. A sum or an xor wouldn't do, as
 // repeated contours would then cancel out or wrap around under every key.
 pub fn of_glyph(key: RunKey, form: [List<Point>]) -> u64 {
+  claim result == glyph_hash(key, form)
+
   var hash: u64 = 0
-  for points in form { hash = siphash13(key.bytes, hash, encode(points)) }
+  for at, points in form {
+    invariant hash == glyph_hash(key, form[..at])
+
+    hash = siphash13(key.bytes, hash, encode(points))
+  }
+
   hash
 }
 
@@ -29,6 +40,7 @@ pub fn of_glyph(key: RunKey, form: [List<Point>]) -> u64 {
 fn encode(points: [Point]) -> List<u8> {
   claim result.size == points.size * point_size
   claim every at, point in points { is_stored_at(result, at * point_size, point) }
+  claim result == encoded(points)
 
   var bytes = List.filled(points.size * point_size, u8(0))
   for at, point in points {
@@ -37,7 +49,33 @@ fn encode(points: [Point]) -> List<u8> {
     bytes[at * point_size + 8] = u8(Int(point.on_curve))
   }
 
+  proof only_one_encoding(bytes, points)
   bytes
+}
+
+// The rest of this file is only for the proofs.
+
+// The plain version of `of_glyph`.
+pub spec fn glyph_hash(key: RunKey, form: [List<Point>]) -> u64 {
+  last = form.last() else return 0
+  contour_hash(key, glyph_hash(key, form[..form.size - 1]), last)
+}
+
+// SipHash-1-3 of the hash so far, followed by all of the points.
+pub spec fn contour_hash(key: RunKey, so_far: u64, points: [Point]) -> u64 {
+  siphash_with_prefix_spec(key.bytes[..], so_far, encoded(points), 1, 3)
+}
+
+// The plain version of `encode`.
+spec fn encoded(points: [Point]) -> List<u8> {
+  claim result.size == points.size * point_size
+  claim every at, point in points { is_stored_at(result, at * point_size, point) }
+
+  last = points.last() else return []
+  encoded(points[..points.size - 1])
+    + u32.wrap(last.x).le_bytes()[..]
+    + u32.wrap(last.y).le_bytes()[..]
+    + [u8(Int(last.on_curve))]
 }
 
 spec fn is_stored_at(bytes: [u8], at: Int, point: Point) -> Bool {
@@ -45,6 +83,12 @@ spec fn is_stored_at(bytes: [u8], at: Int, point: Point) -> Bool {
     and bytes.load_le32(at) == u32.wrap(point.x)
     and bytes.load_le32(at + 4) == u32.wrap(point.y)
     and Int(bytes[at + 8]) == Int(point.on_curve)
+}
+
+proof fn only_one_encoding(bytes: [u8], points: [Point]) {
+  require bytes.size == points.size * point_size
+  require every at, point in points { is_stored_at(bytes, at * point_size, point) }
+  claim bytes == encoded(points)
 }
 
 pub proof fn different_contours_hash_different_bytes(a: [Point], b: [Point]) {
