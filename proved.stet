@@ -4,6 +4,7 @@ must be proved
 
 import ./glyphdedup { Contour, Point, RunKey, canonical_contour, canonical_glyph }
 import ./core/contour { canonical_decides_loop, same_loop }
+import ./core/fingerprint { only_siphash_can_collide, siphash_collides }
 import ./core/outline { form_decides_outline, same_outline }
 import ./core/rotation { rotated }
 
@@ -51,4 +52,18 @@ pub proof fn same_outline_has_the_same_fingerprint(key: RunKey, a: [Contour], b:
   claim glyphdedup.glyph_fingerprint(key, a) == glyphdedup.glyph_fingerprint(key, b)
 
   only_the_same_outline_has_the_same_form(a, b)
+}
+
+// No font can give two outlines one fingerprint by exploiting the way that they're fed to SipHash.
+pub proof fn different_outlines_collide_only_if_siphash_does(
+  key: RunKey,
+  a: [Contour],
+  b: [Contour],
+) {
+  require not same_outline(a, b)
+  require glyphdedup.glyph_fingerprint(key, a) == glyphdedup.glyph_fingerprint(key, b)
+  claim siphash_collides(key, canonical_glyph(a), canonical_glyph(b))
+
+  only_the_same_outline_has_the_same_form(a, b)
+  only_siphash_can_collide(key, canonical_glyph(a), canonical_glyph(b))
 }

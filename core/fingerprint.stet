@@ -66,6 +66,54 @@ pub spec fn contour_hash(key: RunKey, so_far: u64, points: [Point]) -> u64 {
   siphash_with_prefix_spec(key.bytes[..], so_far, encoded(points), 1, 3)
 }
 
+// Whether hashing these two forms runs into a weakness of SipHash itself: two different inputs
+// with the same output, or an output of 0, which is what a glyph's hash starts from. Finding either
+// without the key is what SipHash is designed to prevent.
+pub spec fn siphash_collides(key: RunKey, a: [List<Point>], b: [List<Point>]) -> Bool {
+  (any i in 0..a.size {
+    any j in 0..b.size { steps_collide(key, a, i, b, j) }
+  })
+    or (any i in 0..a.size { step_output(key, a, i) == 0 })
+    or (any j in 0..b.size { step_output(key, b, j) == 0 })
+}
+
+spec fn steps_collide(key: RunKey, a: [List<Point>], i: Int, b: [List<Point>], j: Int) -> Bool {
+  require 0 <= i < a.size, 0 <= j < b.size
+
+  (glyph_hash(key, a[..i]) != glyph_hash(key, b[..j]) or encoded(a[i]) != encoded(b[j]))
+    and step_output(key, a, i) == step_output(key, b, j)
+}
+
+// This names SipHash, and not `contour_hash`, so that a weaker hash there can't count as a
+// collision.
+spec fn step_output(key: RunKey, form: [List<Point>], at: Int) -> u64 {
+  require 0 <= at < form.size
+
+  siphash_with_prefix_spec(key.bytes[..], glyph_hash(key, form[..at]), encoded(form[at]), 1, 3)
+}
+
+pub proof fn only_siphash_can_collide(key: RunKey, a: [List<Point>], b: [List<Point>]) {
+  require a != b, glyph_hash(key, a) == glyph_hash(key, b)
+  claim siphash_collides(key, a, b)
+
+  walk_back(key, a, a.size, b, b.size)
+}
+
+// Steps back through both forms together, for as long as SipHash was given the same input.
+proof fn walk_back(key: RunKey, a: [List<Point>], i: Int, b: [List<Point>], j: Int) {
+  require 0 <= i <= a.size, 0 <= j <= b.size
+  require a[..i] != b[..j], glyph_hash(key, a[..i]) == glyph_hash(key, b[..j])
+  decreases i
+  claim siphash_collides(key, a, b)
+
+  if i > 0 { prove glyph_hash(key, a[..i]) == step_output(key, a, i - 1) }
+  if j > 0 { prove glyph_hash(key, b[..j]) == step_output(key, b, j - 1) }
+  if i > 0 and j > 0 and not steps_collide(key, a, i - 1, b, j - 1) {
+    prove a[i - 1] == b[j - 1]
+    walk_back(key, a, i - 1, b, j - 1)
+  }
+}
+
 // The plain version of `encode`.
 spec fn encoded(points: [Point]) -> List<u8> {
   claim result.size == points.size * point_size
