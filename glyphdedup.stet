@@ -32,6 +32,15 @@ pub fn group_glyphs(glyphs: [Glyph]) -> Grouping uses Random.bytes {
   claim grouping.is_partition(result, glyphs.size)
   claim grouping.matches_outlines(result, glyphs)
 
+  // A font can't crowd a bucket: two forms are only compared if the whole of each has the same
+  // fingerprint, under a key that's made of the random bytes that this call drew.
+  claim before grouping.is_same_form(a, b) {
+    last Random.bytes returned drawn
+      and last new_run_key returned key
+      and fingerprint.is_made_of(key, drawn)
+      and fingerprint.of_glyph(key, a) == fingerprint.of_glyph(key, b)
+  }
+
   key = new_run_key()
   grouping.group(glyphs, form => fingerprint.of_glyph(key, form))
 }
@@ -54,7 +63,11 @@ pub fn canonical_glyph(glyph: [Contour]) -> Glyph {
 }
 
 // Draws a key at random. Fingerprints can only be compared if they were made with the same key.
-pub fn new_run_key() -> RunKey uses Random.bytes { fingerprint.new_key() }
+pub fn new_run_key() -> RunKey uses Random.bytes {
+  claim last Random.bytes returned drawn and fingerprint.is_made_of(result, drawn)
+
+  fingerprint.new_key()
+}
 
 // Returns a hash of the contour's canonical form. Different contours may share one by chance.
 pub fn contour_fingerprint(key: RunKey, points: [Point]) -> u64 {

@@ -55,6 +55,8 @@ fn encode(points: [Point]) -> List<u8> {
 
 // The rest of this file is only for the proofs.
 
+pub spec fn is_made_of(key: RunKey, bytes: [u8]) -> Bool { key.bytes[..] == bytes }
+
 // The plain version of `of_glyph`.
 pub spec fn glyph_hash(key: RunKey, form: [List<Point>]) -> u64 {
   last = form.last() else return 0

@@ -14,6 +14,7 @@ pub data Grouping {
 pub fn group(glyphs: [Contours], fingerprint_of: pure fn(Contours) -> u64) -> Grouping {
   claim is_partition(result, glyphs.size)
   claim matches_outlines(result, glyphs)
+  claim before is_same_form(a, b) { fingerprint_of(a) == fingerprint_of(b) }
 
   var grouping = Grouping { groups: [], group_of: [] }
   var forms = List<Contours>()         // One for each group.
@@ -22,8 +23,10 @@ pub fn group(glyphs: [Contours], fingerprint_of: pure fn(Contours) -> u64) -> Gr
     invariant is_partition(grouping, index) and forms.size == grouping.groups.size
     invariant every done in 0..index { is_form_of(forms[grouping.group_of[done]], glyphs[done]) }
     invariant forms.all_distinct(form => form)
-    invariant every _, listed in buckets {
-      every number in listed { 0 <= number < forms.size }
+    invariant every fingerprint, listed in buckets {
+      every number in listed {
+        0 <= number < forms.size and fingerprint_of(forms[number]) == fingerprint
+      }
     }
 
     invariant every number, form in forms {
@@ -32,7 +35,7 @@ pub fn group(glyphs: [Contours], fingerprint_of: pure fn(Contours) -> u64) -> Gr
 
     form = outline.canonicalize(glyph)
     edit bucket = buckets.get_or_insert(fingerprint_of(form), [])
-    if bucket.first_where(number => forms[number] == form) is some(number) {
+    if bucket.first_where(number => is_same_form(forms[number], form)) is some(number) {
       grouping.add(number)
     } else {
       bucket.push(forms.size)
@@ -56,6 +59,9 @@ pub fn group(glyphs: [Contours], fingerprint_of: pure fn(Contours) -> u64) -> Gr
 
   grouping
 }
+
+// Comparisons are what a crowded bucket costs. Make them all here, where claims can see them.
+fn is_same_form(a: Contours, b: Contours) -> Bool { a == b }
 
 // Puts the next glyph in a group, which is a new one if `number` is just past the last.
 fn Grouping.add(edit self, number: Int) {
