@@ -7,6 +7,7 @@ part contour_proofs
 
 pub fn canonicalize(points: [Point]) -> List<Point> {
   claim result == canonical(points)
+  claim rotation.point_after.calls.size <= 12 * points.size  // That's one search in each direction.
 
   // Nearly every real contour is settled by its least point and that point's two neighbors.
   start = sole_least_point(points) else return search_both_ways(points)

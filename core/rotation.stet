@@ -10,8 +10,13 @@ pub fn least_start(points: [Point]) -> Size {
   claim result == first_least_start(points, points.size)
   claim terminates
 
+  // No contour can make the search slow. It reads at most three pairs of points for each point.
+  claim point_after.calls.size <= 6 * points.size
+
+  // This keeps that count honest, since a search that went round `point_after` would meet it too.
+  claim point_after.calls.size >= 2 * (points.size - 1)
+
   spec answer = first_least_start(points, points.size)
-  spec var passes = 0
   size = points.size
   var best = 0, rival = 1, matched = 0
   while rival < size and matched < size {
@@ -21,9 +26,10 @@ pub fn least_start(points: [Point]) -> Size {
       first_difference(rotated(points, best), rotated(points, rival)) >= matched
     }
 
-    invariant passes < best + rival + matched and passes <= 3 * size
+    invariant point_after.calls.size >= 2 * (rival + matched - 1)
+    invariant point_after.calls.size <= 2 * (best + rival + matched - 1)
+    invariant point_after.calls.size <= 6 * size
 
-    spec passes += 1
     ours = point_after(points, best, matched)
     theirs = point_after(points, rival, matched)
     if ours == theirs {
@@ -40,13 +46,11 @@ pub fn least_start(points: [Point]) -> Size {
     }
   }
 
-  // No contour can make the search slow.
-  prove passes <= 3 * size
-
   proof if rival < size { repeat_is_ruled_out(points, best, rival) }
   best
 }
 
+// The search reads every point through this, so that a claim can count its work.
 fn point_after(points: [Point], start: Size, steps: Size) -> Point {
   require start < points.size, steps < points.size
 
