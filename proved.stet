@@ -28,6 +28,11 @@ pub proof fn canonical_contour_keeps_the_loop(points: [Point]) {
   claim same_loop(points, canonical_contour(points))
 }
 
+// This doesn't use `same_loop`, so it would catch a slip in what that means.
+pub proof fn canonical_contour_keeps_every_point(points: [Point]) {
+  claim is_permutation(canonical_contour(points), points)
+}
+
 pub proof fn only_the_same_loop_has_the_same_form(a: [Point], b: [Point]) {
   claim (canonical_contour(a) == canonical_contour(b)) == same_loop(a, b)
 

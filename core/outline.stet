@@ -51,6 +51,38 @@ pub proof fn form_decides_outline(
   }
 }
 
+// Every rule about glyphs rests on `same_outline`, so these two check what it means. First, it
+// isn't too loose: pointing a glyph at one with the same outline never loses a contour or adds one.
+pub proof fn same_outline_keeps_every_contour(a: [List<Point>], b: [List<Point>]) {
+  require same_outline(a, b)
+  claim a.size == b.size
+  claim every points in a {
+    any other in b { same_loop(points, other) }
+  }
+
+  contours_decide_outline(a, b)
+}
+
+// Second, it isn't too strict: each contour can be stored another way, and then put in any order.
+pub proof fn same_outline_ignores_storage(
+  glyph: [List<Point>],
+  respelled: [List<Point>],
+  shuffled: [List<Point>],
+) {
+  require respelled.size == glyph.size, is_permutation(respelled, shuffled)
+  require every at in 0..glyph.size { same_loop(glyph[at], respelled[at]) }
+  claim same_outline(glyph, shuffled)
+
+  prove every at in 0..glyph.size { canonical(glyph[at]) == canonical(respelled[at]) } by {
+    canonical_decides_loop(glyph[at], respelled[at])
+  }
+
+  prove canonical_contours(glyph) == canonical_contours(respelled)
+
+  permutation_map(respelled, shuffled, points => canonical(points))
+  contours_decide_outline(glyph, shuffled)
+}
+
 proof fn contours_decide_outline(a: [List<Point>], b: [List<Point>]) {
   claim is_permutation(canonical_contours(a), canonical_contours(b)) == same_outline(a, b)
 
