@@ -3,14 +3,15 @@
 
 import glyphdedup { Contour, Glyph, Point }
 import random
+import tasks
 
 const max_glyphs = 65_535  // The most that an OpenType font can have.
 
-// Each font takes under a second, and would take minutes if any step were quadratic.
-const time_limit = 30s
+// Each font takes under a second, and would take far longer if any step were quadratic. This counts
+// processor time, so that a busy machine doesn't fail the script.
+const time_limit = 10s
 
 data WrongGroups { expected: Int, found: Int }
-data TooSlow { elapsed: Duration }
 
 fn on(x: Int, y: Int) -> Point { Point { x: i32(x), y: i32(y), on_curve: true } }
 
@@ -46,8 +47,13 @@ fn with_copies(outlines: [Glyph], size: Size, edit rng: random.Rng) -> List<Glyp
 
 fn time_font(name: Str, outlines: [Glyph], size: Size, edit rng: random.Rng) {
   font = with_copies(outlines, size, edit rng)
+  limits = tasks.Limits { cpu: :total(time_limit) }
   start = Clock.monotonic()
-  grouping = glyphdedup.group_glyphs(font)
+  grouping = tasks.isolated(limits, () => glyphdedup.group_glyphs(font)) catch report {
+    Log.line("{name}: stopped")
+    fail report
+  }
+
   elapsed = Clock.monotonic() - start
 
   for index, found in grouping.group_of {
@@ -58,8 +64,17 @@ fn time_font(name: Str, outlines: [Glyph], size: Size, edit rng: random.Rng) {
 
   points = font.sum(glyph => glyph.sum(contour => contour.size))
   Console.print("{name}: {size} glyphs, {points} points, {elapsed.ms()} ms")
-  if elapsed > time_limit { fail TooSlow { elapsed } }
 }
+
+// Times a font of the largest size whose glyphs all differ, though only in one respect. They'd all
+// share a bucket if a fingerprint left that out.
+fn time_alike(name: Str, edit rng: random.Rng, glyph_at: fn(Int) -> Glyph) {
+  time_font("alike but for {name}", List.filled_by(max_glyphs, glyph_at), max_glyphs, edit rng)
+}
+
+fn line(size: Size) -> Contour { List.filled_by(size, at => on(at, 0)) }
+
+fn has_bit(number: Int, bit: Int) -> Bool { ((number >> bit) & 1) == 1 }
 
 fn main() {
   var rng = random.new(1)
@@ -70,14 +85,38 @@ fn main() {
   )
   time_font("ordinary", ordinary, max_glyphs, edit rng)
 
-  alike: List<Glyph> =
-    List.filled_by(max_glyphs, index => [List.filled(99, on(0, 0)) + [on(1, index)]])
-  time_font("alike but for one point", alike, max_glyphs, edit rng)
+  time_font("all the same", ordinary[..1], max_glyphs, edit rng)
+
+  time_alike("one point", edit rng, index => [List.filled(99, on(0, 0)) + [on(1, index)]])
+
+  // A form's contours are sorted by size, so these are also first, second and last in the form.
+  for place in 0..3 {
+    time_alike("contour {place + 1} of 3", edit rng, index => {
+      List.filled_by(3, at => line(20 + at) + [on(99, if at == place { index } else { 0 })])
+    })
+  }
+
+  time_alike("their flags", edit rng, index => {
+    [List.filled_by(32, at => Point { ..on(at, 0), on_curve: has_bit(index, at) })]
+  })
+
+  time_alike("the order of their points", edit rng, index => {
+    var points = line(40)
+    for bit in 0..16 {
+      if has_bit(index, bit) { points.swap(2 * bit + 2, 2 * bit + 3) }
+    }
+
+    [points]
+  })
 
   // Comparing each rotation with the best so far would take quadratic time on these.
   flat = List.filled(999_999, on(0, 0)) + [on(0, 1)]
   zigzag = List.filled_by(1_000_000, at => on(at % 2, 0))
   time_font("long and repetitive", [[flat], [zigzag]], 6, edit rng)
+
+  // Here it's the best start so far that loses, each time after a long run of matches.
+  dip = List.filled(999_999, on(0, 1)) + [on(0, 0)]
+  time_font("long with a late least point", [[dip]], 6, edit rng)
 
   crowded: Glyph = List.filled_by(100_000, index => List.filled(9, on(0, 0)) + [on(1, index)])
   time_font("many contours", [crowded], 6, edit rng)
