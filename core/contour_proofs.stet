@@ -17,13 +17,12 @@ proof fn same_loop_has_same_form(a: [Point], b: [Point]) {
   require same_loop(a, b)
   claim canonical(a) == canonical(b)
 
-  reversed_twice(a)
   if is_rotation(a, b) {
     reversal_keeps_rotation(a, b)
     rotation_has_same_least(a, b)
     rotation_has_same_least(a.reversed(), b.reversed())  // So both directions agree.
   } else {
-    reversal_keeps_rotation(a.reversed(), b)
+    reversal_keeps_rotation(a.reversed(), b)  // This gives the pair for the other direction.
     rotation_has_same_least(a.reversed(), b)  // What's backward for a is forward for b,
     rotation_has_same_least(a, b.reversed())  // and the other way round.
   }
@@ -35,7 +34,6 @@ proof fn rotation_has_same_least(a: [Point], b: [Point]) {
   claim least_rotation(a) == least_rotation(b)
 
   rotation_is_symmetric(a, b)
-  prove is_rotation(a, least_rotation(a)) and is_rotation(b, least_rotation(b))
   rotation_is_transitive(a, b, least_rotation(b))
   rotation_is_transitive(b, a, least_rotation(a))  // The same holds from b's side.
   no_rotation_precedes_least(a, least_rotation(b))

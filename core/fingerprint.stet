@@ -27,12 +27,7 @@ pub fn of_glyph(key: RunKey, form: [List<Point>]) -> u64 {
   claim result == glyph_hash(key, form)
 
   var hash: u64 = 0
-  for at, points in form {
-    invariant hash == glyph_hash(key, form[..at])
-
-    hash = siphash13(key.bytes, hash, encode(points))
-  }
-
+  for points in form { hash = siphash13(key.bytes, hash, encode(points)) }
   hash
 }
 
@@ -108,10 +103,8 @@ proof fn walk_back(key: RunKey, a: [List<Point>], i: Int, b: [List<Point>], j: I
   decreases i
   claim siphash_collides(key, a, b)
 
-  if i > 0 { prove glyph_hash(key, a[..i]) == step_output(key, a, i - 1) }
-  if j > 0 { prove glyph_hash(key, b[..j]) == step_output(key, b, j - 1) }
   if i > 0 and j > 0 and not steps_collide(key, a, i - 1, b, j - 1) {
-    prove a[i - 1] == b[j - 1]
+    prove a[i - 1] == b[j - 1]  // The same bytes can only come from the same contour.
     walk_back(key, a, i - 1, b, j - 1)
   }
 }

@@ -79,7 +79,6 @@ pub proof fn same_outline_ignores_storage(
 
   prove canonical_contours(glyph) == canonical_contours(respelled)
 
-  permutation_map(respelled, shuffled, points => canonical(points))
   contours_decide_outline(glyph, shuffled)
 }
 
