@@ -36,15 +36,26 @@ Coordinates are `i32`s. No call can fail. demo/main.stet is a longer example, wh
 ## What's proved
 - Rotating or reversing a contour never changes its canonical form, and a canonical contour is left unchanged.
 - A canonical contour is the input, rotated and perhaps reversed. Two contours, or two glyphs, have equal canonical forms exactly when they match.
+- Glyphs that match have the same number of contours, and each contour of one is in the other. Restarting, reversing and reordering a glyph's contours always gives a match.
 - Contours or glyphs that match have the same fingerprint under any one key.
 - Two glyphs are in the same group exactly when they match, whatever the key and even if fingerprints collide.
 - Every glyph is in exactly one group, once. No group is empty, `groups` and `group_of` agree, and both are in the order of the input.
-- Different contours give SipHash different bytes.
-- Every call ends, and none panics, unless memory runs out. The search for a contour's start compares at most three pairs of points for each point, in each direction.
+- `group_glyphs` only compares two canonical forms if they have the same fingerprint, under a key that's made of 16 random bytes drawn in that call.
+- A fingerprint is SipHash-1-3, under its key, of every point and flag of every contour of the canonical form. Glyphs that don't match share one only if SipHash itself gives two different inputs the same output, or gives an output of 0.
+- Every call ends, and none panics, unless memory runs out. The search for a contour's start reads at most three pairs of points for each point, in each direction.
 
 The rules about several calls are in proved.stet, and the others are on the functions in glyphdedup.stet and core/.
 
-## What's only tested
-That a crafted font can't fill one bucket rests on SipHash-1-3, and on the key staying secret. It's tested that each run draws a key, that fingerprints depend on it, and that near-identical glyphs get different ones. The tests also compare the package with a slow model, and force fingerprints to collide.
+## Where the proofs stop
+- **They don't show that SipHash is hard to collide.** That a crafted font can't fill one bucket rests on that, and on the key being unpredictable and secret. The key comes from your program's `Random`, so don't provide a seeded one for fonts that you don't trust.
+- **They count two kinds of work, and not time.** Those are the forms that are compared by `is_same_form`, and the points that the search reads by `point_after`. Work that goes round those two isn't counted, and nor are the sort of a glyph's contours and the lookups in std's Map.
+- They take the claims of Stet's standard library as given, including that its SipHash follows its definition.
 
-The time for a whole font is only tested, by test/large_fonts.stet. On one core, 65,535 glyphs with 6.5 million points took about 80 ms, and the slowest of its crafted fonts, with 6 million, took about 350 ms. Grouping keeps one copy of each distinct outline while it runs.
+No rule is checked at run time.
+
+## What's only tested
+- That points are put in the order given above, and that the results agree with a slow model, even when fingerprints are forced to collide.
+- That fingerprints agree with another implementation of SipHash, that each byte of the key affects them, and that near-identical glyphs get different ones.
+- The time for a whole font. test/large_fonts.stet groups an ordinary font and ten crafted ones, and fails if one takes 10 s of processor time. On one core, 65,535 glyphs with 6.5 million points took about 0.1 s, and the slowest crafted font, with 6 million, about 0.7 s.
+
+Memory isn't proved or tested. Grouping keeps one copy of each distinct outline while it runs.
