@@ -18,7 +18,8 @@ pub fn spellings(points: [Point]) -> List<List<Point>> {
 pub fn is_same_outline(a: [List<Point>], b: [List<Point>]) -> Bool {
   var unpaired = copy b
   for points in a {
-    at = unpaired.find_where(other => spellings(points).has(other)) else return false
+    wanted = spellings(points)
+    at = unpaired.find_where(other => wanted.has(other)) else return false
     _ = unpaired.remove(at)
   }
 
