@@ -56,6 +56,6 @@ No rule is checked at run time.
 ## What's only tested
 - That points are put in the order given above, and that the results agree with a slow model, even when fingerprints are forced to collide.
 - That fingerprints agree with another implementation of SipHash, that each byte of the key affects them, and that near-identical glyphs get different ones.
-- The time for a whole font. test/large_fonts.stet groups an ordinary font and ten crafted ones, and fails if one takes 10 s of processor time. On one core, 65,535 glyphs with 6.5 million points took about 0.1 s, and the slowest crafted font, with 6 million, about 0.7 s.
+- The time for a whole font. test/large_fonts.stet groups an ordinary font, ten crafted ones and two merged ones of 1.5 million glyphs, and fails if one takes 10 s of processor time. On one core, 65,535 glyphs with 6.5 million points took about 0.1 s, and the slowest crafted font, with 6 million, about 0.7 s.
 
 Memory isn't proved or tested. Grouping keeps one copy of each distinct outline while it runs.

@@ -7,6 +7,10 @@ import tasks
 
 const max_glyphs = 65_535  // The most that an OpenType font can have.
 
+// A tool that merges fonts can pass more. It also takes this many to show up a search through all
+// the glyphs so far, which adds only a fraction of a second to a single font.
+const merged_glyphs = 1_500_000
+
 // Each font takes under a second, and would take far longer if any step were quadratic. This counts
 // processor time, so that a busy machine doesn't fail the script.
 const time_limit = 10s
@@ -120,4 +124,8 @@ fn main() {
 
   crowded: Glyph = List.filled_by(100_000, index => List.filled(9, on(0, 0)) + [on(1, index)])
   time_font("many contours", [crowded], 6, edit rng)
+
+  dots: List<Glyph> = List.filled_by(merged_glyphs, index => [[on(index, 0)]])
+  time_font("merged, in many groups", dots, merged_glyphs, edit rng)
+  time_font("merged, in one group", dots[..1], merged_glyphs, edit rng)
 }
