@@ -31,7 +31,12 @@ fn main() {
 
 Coordinates are `i32`s. No call can fail. demo/main.stet is a longer example, which `stet build demo/main.stet -o tmp/demo && tmp/demo` builds and runs.
 
-**Directions are ignored, so holes are too.** A font marks a hole by running the inner contour the other way. So store the first glyph of each group as you passed it, and never a canonical form. And if a font has both a ring and the same two contours running the same way, which draw a solid shape, they're put in one group (see NOTES.md). Only outlines are compared, so widths, hints and variations are for you to check.
+**Directions are ignored, so holes are too.** A font marks a hole by running the inner contour the other way. So store the first glyph of each group as you passed it, and never a canonical form. And if a font has both a ring and the same two contours running the same way, which draw a solid shape, they're put in one group (see NOTES.md).
+
+**Only the points that you pass are compared.** Widths, hints and variations are for you to check, and so are these:
+- Expand a composite glyph, such as an accented letter, into its contours first. Every glyph that's passed with no contours is grouped with the space.
+- Group TrueType and CFF glyphs in separate calls. Two off-curve points in a row are two quadratic curves in one and a cubic in the other, so the same points draw different shapes.
+- Don't repeat a contour's first point at its end. It counts as another point, so the contour wouldn't match a copy that starts elsewhere.
 
 ## What's proved
 - Rotating or reversing a contour never changes its canonical form, and a canonical contour is left unchanged.
@@ -41,12 +46,13 @@ Coordinates are `i32`s. No call can fail. demo/main.stet is a longer example, wh
 - Two glyphs are in the same group exactly when they match, whatever the key and even if fingerprints collide.
 - Every glyph is in exactly one group, once. No group is empty, `groups` and `group_of` agree, and both are in the order of the input.
 - `group_glyphs` only compares two canonical forms if they have the same fingerprint, under a key that's made of 16 random bytes drawn in that call.
-- A fingerprint is SipHash-1-3, under its key, of every point and flag of every contour of the canonical form. Glyphs that don't match share one only if SipHash itself gives two different inputs the same output, or gives an output of 0.
+- A fingerprint is SipHash-1-3, under its key, of every point and flag of every contour of the canonical form, or 0 for a glyph with no contours. Glyphs that don't match share one only if SipHash itself gives two different inputs the same output, or gives an output of 0.
 - Every call ends, and none panics, unless memory runs out. The search for a contour's start reads at most three pairs of points for each point, in each direction.
 
 The rules about several calls are in proved.stet, and the others are on the functions in glyphdedup.stet and core/.
 
 ## Where the proofs stop
+- **They don't show that glyphs that match look the same.** Holes, composite glyphs and mixed kinds of curve can each make them differ, as described above.
 - **They don't show that SipHash is hard to collide.** That a crafted font can't fill one bucket rests on that, and on the key being unpredictable and secret. The key comes from your program's `Random`, so don't provide a seeded one for fonts that you don't trust.
 - **They count two kinds of work, and not time.** Those are the forms that are compared by `is_same_form`, and the points that the search reads by `point_after`. Work that goes round those two isn't counted, and nor are the sort of a glyph's contours and the lookups in std's Map.
 - They take the claims of Stet's standard library as given, including that its SipHash follows its definition.
