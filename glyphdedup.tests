@@ -73,7 +73,7 @@ test "coordinates at the ends of their range are told apart" {
   expect group_glyphs([[wide], [other], [wide.reversed()]]).groups == [[0, 2], [1]]
 }
 
-// This is the first open question in NOTES.md.
+// The owner chose to keep this. Those who care about holes have `find_copies`.
 test "reversing only a glyph's inner contour doesn't keep it out of the group" {
   ring: Glyph = [square(0, 90), square(30, 30).reversed()]
   solid: Glyph = [square(0, 90), square(30, 30)]
