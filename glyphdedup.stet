@@ -11,6 +11,7 @@ import ./core/fingerprint
 import ./core/grouping
 import ./core/order
 import ./core/outline
+import ./core/recipe { follow }
 
 // Has the fields `x: i32`, `y: i32` and `on_curve: Bool`.
 pub type Point = order.Point
@@ -25,6 +26,24 @@ pub type RunKey = fingerprint.RunKey
 
 // Has the fields `groups: List<List<Int>>` and `group_of: List<Int>`.
 pub type Grouping = grouping.Grouping
+
+// Makes one glyph from another. Has the fields `turn: Turn`, `offset: (Int, Int)`,
+// `direction: Direction` and `sources: List<Source>`, with a source for each contour that's made.
+pub type Recipe = recipe.Recipe
+
+// An Int from 0 to 7. These take (x, y) to (x, y), (-x, y), (x, -y), (-x, -y), (y, x), (-y, x),
+// (y, -x) and (-y, -x).
+pub type Turn = recipe.Turn
+
+// Is `:forward` or `:backward`.
+pub type Direction = recipe.Direction
+
+// Has the fields `contour: Int` and `start: Int`.
+pub type Source = recipe.Source
+
+// Why a recipe was refused. Is `:wrong_source_count`, or else `:no_such_contour(at)`,
+// `:contour_used_twice(at)`, `:no_such_start(at)` or `:point_out_of_range(at)` for `sources[at]`.
+pub type Misfit = recipe.Misfit
 
 // Groups the glyphs that have the same outline. Each call draws its own key, which has no effect on
 // the result. Store the first glyph of each group as you passed it, and point the rest at that one.
@@ -43,6 +62,12 @@ pub fn group_glyphs(glyphs: [Glyph]) -> Grouping uses Random.bytes {
 
   key = new_run_key()
   grouping.group(glyphs, form => fingerprint.of_glyph(key, form))
+}
+
+// Returns the glyph that the recipe makes from this one. Point k of each contour is point start + k
+// of its source (start - k if backward), going round the loop, and then turned and moved.
+pub fn follow_recipe(recipe: Recipe, glyph: [Contour]) -> Glyph fails Misfit {
+  follow(recipe, glyph)
 }
 
 // Returns the same loop of points, with the start and the direction that put it first in order.

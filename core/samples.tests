@@ -2,6 +2,7 @@
 
 import random
 import ./order { Point }
+import ./recipe { Direction, Recipe, Source, Turn }
 
 pub fn on(x: i32, y: i32) -> Point { Point { x, y, on_curve: true } }
 
@@ -44,4 +45,19 @@ pub fn small_glyphs(max_size: Size) -> List<List<List<Point>>> {
   }
 
   glyphs
+}
+
+// Each source is a contour and a start.
+pub fn recipe_of(
+  turn: Turn,
+  offset: (Int, Int),
+  direction: Direction,
+  sources: [(Int, Int)],
+) -> Recipe {
+  Recipe {
+    turn,
+    offset,
+    direction,
+    sources: sources.map(((contour, start)) => Source { contour, start }),
+  }
 }
