@@ -1,6 +1,6 @@
 // Sorts glyphs into groups, with a hash table of the canonical forms that have been seen.
 
-import ./outline { Contours, form_decides_outline, is_form_of, same_outline }
+import ./outline { Contours, form_decides_outline, same_outline }
 
 // A glyph is named by its position in the input, and a group by its position in `groups`.
 pub data Grouping {
@@ -10,10 +10,43 @@ pub data Grouping {
   group_of: List<Int>,
 }
 
-// The fingerprint only decides which forms are compared, so a poor one costs time and nothing else.
+// Groups the glyphs that have the same outline.
 pub fn group(glyphs: [Contours], fingerprint_of: pure fn(Contours) -> u64) -> Grouping {
   claim is_partition(result, glyphs.size)
   claim matches_outlines(result, glyphs)
+  claim before is_same_form(a, b) { fingerprint_of(a) == fingerprint_of(b) }
+
+  grouping = group_by_form(glyphs, glyph => outline.canonicalize(glyph), fingerprint_of)
+
+  prove every a in 0..glyphs.size {
+    every b in 0..glyphs.size {
+      (grouping.group_of[a] == grouping.group_of[b]) == same_outline(glyphs[a], glyphs[b])
+    }
+  } by {
+    form_decides_outline(
+      glyphs[a],
+      outline.canonicalize(glyphs[a]),
+      glyphs[b],
+      outline.canonicalize(glyphs[b]),
+    )
+  }
+
+  grouping
+}
+
+// The fingerprint only decides which forms are compared, so a poor one costs time and nothing else.
+pub fn group_by_form(
+  glyphs: [Contours],
+  form_of: pure fn(Contours) -> Contours,
+  fingerprint_of: pure fn(Contours) -> u64,
+) -> Grouping {
+  claim is_partition(result, glyphs.size)
+  claim every a in 0..glyphs.size {
+    every b in 0..glyphs.size {
+      (result.group_of[a] == result.group_of[b]) == (form_of(glyphs[a]) == form_of(glyphs[b]))
+    }
+  }
+
   claim before is_same_form(a, b) { fingerprint_of(a) == fingerprint_of(b) }
 
   var grouping = Grouping { groups: [], group_of: [] }
@@ -21,7 +54,7 @@ pub fn group(glyphs: [Contours], fingerprint_of: pure fn(Contours) -> u64) -> Gr
   var buckets = Map<u64, List<Int>>()  // The groups that have each fingerprint.
   for index, glyph in glyphs {
     invariant is_partition(grouping, index) and forms.size == grouping.groups.size
-    invariant every done in 0..index { is_form_of(forms[grouping.group_of[done]], glyphs[done]) }
+    invariant every done in 0..index { forms[grouping.group_of[done]] == form_of(glyphs[done]) }
     invariant forms.all_distinct(form => form)
     invariant every fingerprint, listed in buckets {
       every number in listed {
@@ -33,7 +66,7 @@ pub fn group(glyphs: [Contours], fingerprint_of: pure fn(Contours) -> u64) -> Gr
       buckets.get(fingerprint_of(form)) is some(listed) and listed.has(number)
     }
 
-    form = outline.canonicalize(glyph)
+    form = form_of(glyph)
     edit bucket = buckets.get_or_insert(fingerprint_of(form), [])
     if bucket.first_where(number => is_same_form(forms[number], form)) is some(number) {
       grouping.add(number)
@@ -42,19 +75,6 @@ pub fn group(glyphs: [Contours], fingerprint_of: pure fn(Contours) -> u64) -> Gr
       grouping.add(forms.size)
       forms.push(form)
     }
-  }
-
-  prove every a in 0..glyphs.size {
-    every b in 0..glyphs.size {
-      (grouping.group_of[a] == grouping.group_of[b]) == same_outline(glyphs[a], glyphs[b])
-    }
-  } by {
-    form_decides_outline(
-      glyphs[a],
-      forms[grouping.group_of[a]],
-      glyphs[b],
-      forms[grouping.group_of[b]],
-    )
   }
 
   grouping
