@@ -1,7 +1,9 @@
 // Contours and glyphs for the tests to share.
 
 import random
+import ./copy_model { plain_turn }
 import ./order { Point }
+import ./pose { Level }
 import ./recipe { Direction, Recipe, Source, Turn }
 
 pub fn on(x: i32, y: i32) -> Point { Point { x, y, on_curve: true } }
@@ -60,4 +62,33 @@ pub fn recipe_of(
     direction,
     sources: sources.map(((contour, start)) => Source { contour, start }),
   }
+}
+
+// Makes a copy at this level, with each choice in its recipe made at random.
+pub fn random_copy(glyph: [List<Point>], level: Level, edit rng: random.Rng) -> List<List<Point>> {
+  turn = if level == :turned { rng.below(8) } else { 0 }
+  all = glyph.flat_map(points => points.map(point => plain_turn(point, turn)))
+  dx = if level == :in_place { 0 } else { random_shift(all.map(place => place.0), edit rng) }
+  dy = if level == :in_place { 0 } else { random_shift(all.map(place => place.1), edit rng) }
+  is_backward = rng.below(2) == 0
+
+  var contours = List<List<Point>>()
+  for points in glyph {
+    made = restarted(points, rng.below(points.size + 1)).map(point => {
+      (x, y) = plain_turn(point, turn)
+      Point { ..point, x: i32(x + dx), y: i32(y + dy) }
+    })
+
+    contours.push(if is_backward { made.reversed() } else { made })
+  }
+
+  rng.shuffle(edit contours)
+  contours
+}
+
+// Takes the coordinates to either end of their range, or as near as it can to where they are.
+fn random_shift(coordinates: [Int], edit rng: random.Rng) -> Int {
+  least = i32.min_value() - (coordinates.min() else return 0)
+  most = i32.max_value() - (coordinates.max() else return 0)
+  [least, most, 0, 0, 1, -2][rng.below(6)].clamp(least, most)
 }
