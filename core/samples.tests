@@ -92,3 +92,30 @@ fn random_shift(coordinates: [Int], edit rng: random.Rng) -> Int {
   most = i32.max_value() - (coordinates.max() else return 0)
   [least, most, 0, 0, 1, -2][rng.below(6)].clamp(least, most)
 }
+
+// A glyph with few different points, and often with contours that repeat themselves or each other,
+// or that are each other's turns. So it tends to have many recipes for the same copy.
+pub fn symmetric_glyph(edit rng: random.Rng) -> List<List<Point>> {
+  var glyph = List<List<Point>>()
+  for _ in 0..rng.below(3) {
+    run = List.filled_by(rng.below(4), _ => Point {
+      x: i32(rng.below(3) - 1),
+      y: i32(rng.below(3) - 1),
+      on_curve: rng.below(4) != 0,
+    })
+
+    points = [run, run + run, run + run + run, run + run.reversed()][rng.below(4)]
+    glyph.push(points)
+    for _ in 0..rng.below(3) {
+      turn = rng.below(8)
+      other = points.map(point => {
+        (x, y) = plain_turn(point, turn)
+        Point { ..point, x: i32(x), y: i32(y) }
+      })
+
+      glyph.push(if rng.below(2) == 0 { other } else { other.reversed() })
+    }
+  }
+
+  glyph
+}
