@@ -1,4 +1,4 @@
-// Finds the glyphs of a font that have the same outline.
+// Finds the glyphs of a font that have the same outline, or are moved or turned copies of one.
 
 pub module
 
@@ -7,10 +7,12 @@ must not panic
 must terminate
 
 import ./core/contour
+import ./core/copies
 import ./core/fingerprint
 import ./core/grouping
 import ./core/order
 import ./core/outline
+import ./core/pose
 import ./core/recipe { follow }
 
 // Has the fields `x: i32`, `y: i32` and `on_curve: Bool`.
@@ -26,6 +28,13 @@ pub type RunKey = fingerprint.RunKey
 
 // Has the fields `groups: List<List<Int>>` and `group_of: List<Int>`.
 pub type Grouping = grouping.Grouping
+
+// What counts as a copy. `:in_place` allows no turn and no offset, `:moved` allows any offset, and
+// `:turned` allows any turn as well.
+pub type Level = pose.Level
+
+// Has the fields `grouping: Grouping` and `recipes: List<Recipe>`, with a recipe for each glyph.
+pub type Copies = copies.Copies
 
 // Makes one glyph from another. Has the fields `turn: Turn`, `offset: (Int, Int)`,
 // `direction: Direction` and `sources: List<Source>`, with a source for each contour that's made.
@@ -62,6 +71,17 @@ pub fn group_glyphs(glyphs: [Glyph]) -> Grouping uses Random.bytes {
 
   key = new_run_key()
   grouping.group(glyphs, form => fingerprint.of_glyph(key, form))
+}
+
+// Groups the glyphs that are copies of each other at this level, and gives each one the recipe that
+// makes it from the first of its group. A glyph's contours are reversed all together or not at all,
+// so holes are kept. Each call draws its own key, which has no effect on the result.
+//
+// Where several recipes fit, it gives the lowest turn, and then forward before backward. Then each
+// contour in order takes the lowest unused source that fits, and the lowest start.
+pub fn find_copies(glyphs: [Glyph], level: Level) -> Copies uses Random.bytes {
+  key = new_run_key()
+  copies.find(glyphs, level, form => fingerprint.of_glyph(key, form))
 }
 
 // Returns the glyph that the recipe makes from this one. Point k of each contour is point start + k

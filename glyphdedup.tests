@@ -1,6 +1,6 @@
 import random
 import ./core/model { plain_groups, spellings }
-import ./core/samples { off, on, restarted, scrambled }
+import ./core/samples { off, on, recipe_of, restarted, scrambled }
 
 test "all the spellings of a contour have one fingerprint" (points: Contour) {
   key = new_run_key()
@@ -103,4 +103,129 @@ test "each call draws a key of its own" {
   _ = group_glyphs([[square(0, 9)]])
   _ = group_glyphs([[square(0, 9)]])
   expect Random.bytes.calls.size == 2
+}
+
+test "each search for copies draws a key of its own" {
+  _ = find_copies([[square(0, 9)]], :moved)
+  _ = find_copies([[square(0, 9)]], :moved)
+  expect Random.bytes.calls.size == 2
+}
+
+// Finds copies, and checks what's expected of every answer.
+fn checked_copies(glyphs: [Glyph], level: Level) -> Copies {
+  found = find_copies(glyphs, level)
+  expect found.recipes.size == glyphs.size and found.grouping.group_of.size == glyphs.size
+  for number, members in found.grouping.groups {
+    kept = glyphs[members[0]]
+    in_order = List.filled_by(kept.size, contour => (contour, 0))
+    expect found.recipes[members[0]] == recipe_of(0, (0, 0), :forward, in_order)
+    for index in members {
+      expect found.grouping.group_of[index] == number
+      expect follow_recipe(found.recipes[index], kept) == glyphs[index]
+    }
+  }
+
+  found
+}
+
+test "each level finds more copies than the last" {
+  font: List<Glyph> = [
+    [[on(0, 0), on(40, 0), on(0, 30)]],
+    [[on(140, 5), on(100, 35), on(100, 5)]],
+    [[on(50, 0), on(50, 30), on(10, 0)]],
+    [[on(0, 0), on(0, 40), on(-30, 0)]],
+  ]
+
+  expect checked_copies(font, :in_place).grouping.groups == [[0], [1], [2], [3]]
+  expect checked_copies(font, :moved).grouping.groups == [[0, 1], [2], [3]]
+
+  found = checked_copies(font, :turned)
+  expect found.grouping.groups == [[0, 1, 2, 3]]
+  expect found.recipes[1] == recipe_of(0, (100, 5), :forward, [(0, 1)])
+  expect found.recipes[2] == recipe_of(1, (50, 0), :backward, [(0, 0)])
+  expect found.recipes[3] == recipe_of(5, (0, 0), :forward, [(0, 0)])
+}
+
+test "a ring isn't a copy of the solid that has the same contours" {
+  font: List<Glyph> = [
+    [
+      [on(0, 0), on(0, 90), on(90, 90), on(90, 0)],
+      [on(30, 60), on(60, 60), on(60, 30), on(30, 30)],
+    ],
+    [
+      [on(0, 0), on(0, 90), on(90, 90), on(90, 0)],
+      [on(30, 30), on(60, 30), on(60, 60), on(30, 60)],
+    ],
+    [
+      [on(30, 60), on(60, 60), on(60, 30), on(30, 30)],
+      [on(90, 0), on(90, 90), on(0, 90), on(0, 0)],
+    ],
+  ]
+
+  found = checked_copies(font, each(Level.all))
+  expect found.grouping.groups == [[0], [1, 2]]
+  expect found.recipes[2] == recipe_of(0, (0, 0), :backward, [(1, 3), (0, 3)])
+  expect group_glyphs(font).groups == [[0, 1, 2]]
+}
+
+test "a tie between turns goes to the lowest, even if that's backward" {
+  font: List<Glyph> = [
+    [[on(0, 0), on(20, 0), on(20, 10), on(0, 10)]],
+    [[on(25, 0), on(5, 0), on(5, 10), on(25, 10)]],
+    [[on(0, 0), on(10, 0), on(10, 20), on(0, 20)]],
+  ]
+
+  found = checked_copies(font, :turned)
+  expect found.grouping.groups == [[0, 1, 2]]
+  expect found.recipes[1] == recipe_of(0, (5, 0), :backward, [(0, 1)])
+  expect found.recipes[2] == recipe_of(4, (0, 0), :backward, [(0, 0)])
+}
+
+test "a tie between sources goes to the lowest unused contour, and its lowest start" {
+  (a, b, dot) = (on(0, 0), on(5, 5), on(9, 9))
+  font: List<Glyph> = [[[a, b, a, b], [dot], [a, b, a, b]], [[dot], [b, a, b, a], [a, b, a, b]]]
+  found = checked_copies(font, :in_place)
+  expect found.grouping.groups == [[0, 1]]
+  expect found.recipes[1] == recipe_of(0, (0, 0), :forward, [(1, 0), (0, 1), (2, 0)])
+}
+
+test "moving one contour, changing a flag or scaling doesn't make a copy" {
+  font: List<Glyph> = [
+    [[on(0, 0), on(40, 0), on(0, 30)], [on(9, 9)]],
+    [[on(0, 0), on(40, 0), on(0, 30)], [on(10, 9)]],
+    [[on(0, 0), off(40, 0), on(0, 30)], [on(9, 9)]],
+    [[on(0, 0), on(80, 0), on(0, 60)], [on(18, 18)]],
+  ]
+
+  expect checked_copies(font, each(Level.all)).grouping.groups == [[0], [1], [2], [3]]
+}
+
+test "offsets are exact at the ends of the range, and nothing wraps round" {
+  (low, high) = (i32.min_value(), i32.max_value())
+  font: List<Glyph> = [
+    [[on(low, 0), off(low + 1, 0)]],
+    [[on(high - 1, 0), off(high, 0)]],
+    [[on(low + 1, 0), off(low, 0)]],
+    [[on(high, 0), off(low, 0)]],
+  ]
+
+  found = checked_copies(font, :turned)
+  expect found.grouping.groups == [[0, 1, 2], [3]]
+  expect found.recipes[1] == recipe_of(0, (4294967294, 0), :forward, [(0, 0)])
+  expect found.recipes[2] == recipe_of(1, (-4294967295, 0), :forward, [(0, 0)])
+}
+
+test "glyphs with one point or none have recipes too" {
+  found = checked_copies([[], [[]], [], [[on(3, 4)]], [[on(-1, 0)]]], :turned)
+  expect found.grouping.groups == [[0, 2], [1], [3, 4]]
+  expect found.recipes[2] == recipe_of(0, (0, 0), :forward, [])
+  expect found.recipes[4] == recipe_of(0, (-4, -4), :forward, [(0, 0)])
+
+  expect checked_copies([[[], []], [[], []]], :turned).recipes[1]
+    == recipe_of(0, (0, 0), :forward, [(0, 0), (1, 0)])
+}
+
+test "a font with no glyphs has no copies" {
+  expect find_copies([], each(Level.all))
+    == Copies { grouping: Grouping { groups: [], group_of: [] }, recipes: [] }
 }

@@ -1,9 +1,26 @@
 // A slow way to find copies, written from the definition of a recipe. It tries every turn,
 // direction, offset, source and start, and calls nothing of the real code.
 
+import ./copies { Copies }
+import ./grouping { Grouping }
 import ./order { Point }
 import ./pose { Level }
 import ./recipe { Direction, Recipe, Source }
+
+// Tries to make each glyph from the first of every group so far, and then from itself.
+pub fn plain_copies(glyphs: [List<List<Point>>], level: Level) -> Copies {
+  var groups = List<List<Int>>(), group_of = List<Int>(), recipes = List<Recipe>()
+  for index, glyph in glyphs {
+    found = groups.find_where(members => plain_recipe(glyphs[members[0]], glyph, level) is not none)
+    number = found else groups.size
+    if found is none { groups.push([]) }
+    groups[number].push(index)
+    group_of.push(number)
+    recipes.push(plain_recipe(glyphs[groups[number][0]], glyph, level) else panic("it's a copy"))
+  }
+
+  Copies { grouping: Grouping { groups, group_of }, recipes }
+}
 
 // The preferred recipe that makes `made` from `kept`, if there's any.
 pub fn plain_recipe(kept: [List<Point>], made: [List<Point>], level: Level) -> Recipe? {

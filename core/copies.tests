@@ -1,0 +1,40 @@
+import random
+import ./copy_model { plain_copies }
+import ./recipe { follow }
+import ./samples { random_copy, symmetric_glyph }
+
+// Has some copies of each outline at every level, so that a lower level has near misses.
+fn font_of(outlines: [Contours], edit rng: random.Rng) -> List<Contours> {
+  var glyphs = copy outlines
+  for glyph in outlines {
+    for level in Level.all { glyphs.push(random_copy(glyph, level, edit rng)) }
+  }
+
+  rng.shuffle(edit glyphs)
+  glyphs
+}
+
+test "colliding fingerprints change no group and no recipe" {
+  level = each(Level.all)
+  bucket_count = each(1, 3)
+  var rng = random.new(1)
+  glyphs = font_of(List.filled_by(60, _ => symmetric_glyph(edit rng)), edit rng)
+  copies = find(glyphs, level, form => u64(form.sum(points => points.size) % bucket_count))
+  expect copies == plain_copies(glyphs, level)
+}
+
+test "a font gets the model's answer, and each recipe gives back its glyph" (
+  outlines: [Contours; 3],
+  level: Level,
+  seed: u32,
+) {
+  var rng = random.new(seed)
+  glyphs = font_of(outlines, edit rng)
+  copies = find(glyphs, level, form => u64(form.size))
+  expect copies == plain_copies(glyphs, level)
+  for members in copies.grouping.groups {
+    for index in members {
+      expect follow(copies.recipes[index], glyphs[members[0]]) == glyphs[index]
+    }
+  }
+}
