@@ -22,6 +22,12 @@ pub fn canonicalize(points: [Point]) -> List<Point> {
   backward
 }
 
+// Starts a contour where that puts it first in order, and keeps its direction.
+pub fn rotate_to_least(edit points: List<Point>) {
+  start = sole_least_point(points) else least_start(points)
+  points.rotate_left(start)
+}
+
 fn search_both_ways(points: [Point]) -> List<Point> {
   claim result == canonical(points)
 

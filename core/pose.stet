@@ -3,10 +3,10 @@
 // A pose is one turn and one direction for a whole glyph, which is then moved to a fixed place if
 // the level allows that. Copies have the same poses in another order, so they have the same least.
 
+import ./contour { rotate_to_least }
 import ./order { Point, is_before }
 import ./outline { Contours }
 import ./recipe { Direction, Turn, turned, walk }
-import ./rotation { least_start }
 
 pub table Level | turn_count: Int | can_move: Bool {
   in_place      | 1               | false
@@ -48,7 +48,7 @@ pub fn form_in(glyph: [List<Point>], level: Level, pose: Pose) -> Contours {
 // One contour in a pose, from its least start.
 pub fn loop_in(points: [Point], pose: Pose, offset: (Int, Int)) -> List<Point> {
   var posed = walk(points, 0, pose.turn, offset, pose.direction)
-  posed.rotate_left(least_start(posed))
+  rotate_to_least(edit posed)
   posed
 }
 

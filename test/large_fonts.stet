@@ -1,7 +1,7 @@
 // Times the package on a font of the largest size, and on fonts that are crafted to be slow. It
-// fails if one of them isn't grouped as it should be, or takes too long.
+// fails if one of them isn't grouped as it should be, gets a wrong recipe, or takes too long.
 
-import glyphdedup { Contour, Glyph, Point }
+import glyphdedup { Contour, Glyph, Level, Point }
 import random
 import tasks
 
@@ -15,7 +15,11 @@ const merged_glyphs = 1_500_000
 // processor time, so that a busy machine doesn't fail the script.
 const time_limit = 10s
 
+// Finding turned copies puts each glyph in 16 poses, and takes up to 3 s.
+const copies_time_limit = 30s
+
 data WrongGroups { expected: Int, found: Int }
+data WrongRecipe { glyph: Int }
 
 fn on(x: Int, y: Int) -> Point { Point { x: i32(x), y: i32(y), on_curve: true } }
 
@@ -49,31 +53,101 @@ fn with_copies(outlines: [Glyph], size: Size, edit rng: random.Rng) -> List<Glyp
   font
 }
 
-fn time_font(name: Str, outlines: [Glyph], size: Size, edit rng: random.Rng) {
-  font = with_copies(outlines, size, edit rng)
-  limits = tasks.Limits { cpu: :total(time_limit) }
+// Adds glyphs that repeat the outlines in turn, each by a recipe of its own at this level.
+fn with_recipes(outlines: [Glyph], size: Size, level: Level, edit rng: random.Rng) -> List<Glyph> {
+  var font = copy outlines
+  while font.size < size {
+    kept = outlines[font.size % outlines.size]
+    var sources = List.filled_by(kept.size, contour => {
+      glyphdedup.Source { contour, start: rng.below(kept[contour].size) }
+    })
+
+    rng.shuffle(edit sources)
+    recipe = glyphdedup.Recipe {
+      turn: if level == :turned { rng.below(8) } else { 0 },
+      offset: if level == :in_place { (0, 0) } else { (rng.below(2048), rng.below(2048)) },
+      direction: if rng.below(2) == 0 { :forward } else { :backward },
+      sources,
+    }
+
+    font.push(glyphdedup.follow_recipe(recipe, kept))
+  }
+
+  font
+}
+
+fn timed<T: Owned + Copy>(name: Str, font: [Glyph], limit: Duration, work: fn() -> T) -> T {
   start = Clock.monotonic()
-  grouping = tasks.isolated(limits, () => glyphdedup.group_glyphs(font)) catch report {
+  answer = tasks.isolated(tasks.Limits { cpu: :total(limit) }, work) catch report {
     Log.line("{name}: stopped")
     fail report
   }
 
   elapsed = Clock.monotonic() - start
+  points = font.sum(glyph => glyph.sum(contour => contour.size))
+  Console.print("{name}: {font.size} glyphs, {points} points, {elapsed.ms()} ms")
+  answer
+}
 
-  for index, found in grouping.group_of {
-    if found != index % outlines.size {
-      fail WrongGroups { expected: index % outlines.size, found }
+fn check_groups(group_of: [Int], outline_count: Size) {
+  for index, found in group_of {
+    if found != index % outline_count {
+      fail WrongGroups { expected: index % outline_count, found }
     }
   }
+}
 
-  points = font.sum(glyph => glyph.sum(contour => contour.size))
-  Console.print("{name}: {size} glyphs, {points} points, {elapsed.ms()} ms")
+// Times both ways of grouping. No outline may be a copy of another at `level`.
+fn time_font(
+  name: Str,
+  outlines: [Glyph],
+  size: Size,
+  edit rng: random.Rng,
+  level: Level = :turned,
+) {
+  time_groups(name, outlines, size, edit rng)
+  time_copies(name, outlines, size, level, edit rng)
+}
+
+fn time_groups(name: Str, outlines: [Glyph], size: Size, edit rng: random.Rng) {
+  font = with_copies(outlines, size, edit rng)
+  grouping = timed(name, font, time_limit, () => glyphdedup.group_glyphs(font))
+  check_groups(grouping.group_of, outlines.size)
+}
+
+fn time_copies(name: Str, outlines: [Glyph], size: Size, level: Level, edit rng: random.Rng) {
+  font = with_recipes(outlines, size, level, edit rng)
+  copies = timed(
+    "{name}, finding {level.name} copies",
+    font,
+    copies_time_limit,
+    () => glyphdedup.find_copies(font, level),
+  )
+  check_groups(copies.grouping.group_of, outlines.size)
+
+  wrong = timed("{name}, following recipes", font, time_limit, () => {
+    List.filled_by(size, index => index).first_where(index => {
+      made = glyphdedup.follow_recipe(copies.recipes[index], font[index % outlines.size]) catch _ {
+        return true
+      }
+
+      made != font[index]
+    })
+  })
+
+  if wrong is some(glyph) { fail WrongRecipe { glyph } }
 }
 
 // Times a font of the largest size whose glyphs all differ, though only in one respect. They'd all
 // share a bucket if a fingerprint left that out.
-fn time_alike(name: Str, edit rng: random.Rng, glyph_at: fn(Int) -> Glyph) {
-  time_font("alike but for {name}", List.filled_by(max_glyphs, glyph_at), max_glyphs, edit rng)
+fn time_alike(name: Str, edit rng: random.Rng, glyph_at: fn(Int) -> Glyph, level: Level = :turned) {
+  time_font(
+    "alike but for {name}",
+    List.filled_by(max_glyphs, glyph_at),
+    max_glyphs,
+    edit rng,
+    level,
+  )
 }
 
 fn line(size: Size) -> Contour { List.filled_by(size, at => on(at, 0)) }
@@ -104,6 +178,7 @@ fn main() {
     [List.filled_by(32, at => Point { ..on(at, 0), on_curve: has_bit(index, at) })]
   })
 
+  // Some of these are each other's mirror images.
   time_alike("the order of their points", edit rng, index => {
     var points = line(40)
     for bit in 0..16 {
@@ -111,7 +186,7 @@ fn main() {
     }
 
     [points]
-  })
+  }, :moved)
 
   // Comparing each rotation with the best so far would take quadratic time on these.
   flat = List.filled(999_999, on(0, 0)) + [on(0, 1)]
@@ -123,9 +198,19 @@ fn main() {
   time_font("long with a late least point", [[dip]], 6, edit rng)
 
   crowded: Glyph = List.filled_by(100_000, index => List.filled(9, on(0, 0)) + [on(1, index)])
-  time_font("many contours", [crowded], 6, edit rng)
+  time_groups("many contours", [crowded], 6, edit rng)
+  time_copies("many contours", [crowded], 2, :turned, edit rng)
+
+  // A search for the lowest unused source would pass over all those that are used.
+  time_font("many equal contours", [List.filled(500_000, line(2))], 4, edit rng)
+
+  // These contours differ only in where they are, which a form mustn't lose as it moves the glyph.
+  time_alike("where a contour is", edit rng, index => [line(20), [on(0, index)]])
 
   dots: List<Glyph> = List.filled_by(merged_glyphs, index => [[on(index, 0)]])
-  time_font("merged, in many groups", dots, merged_glyphs, edit rng)
+  time_font("merged, in many groups", dots, merged_glyphs, edit rng, :in_place)
   time_font("merged, in one group", dots[..1], merged_glyphs, edit rng)
+
+  dashes: List<Glyph> = List.filled_by(merged_glyphs, index => [[on(0, 0), on(index, 0)]])
+  time_copies("merged, of every length", dashes, merged_glyphs, :turned, edit rng)
 }
