@@ -15,7 +15,7 @@ const merged_glyphs = 1_500_000
 // processor time, so that a busy machine doesn't fail the script.
 const time_limit = 10s
 
-// Finding turned copies puts each glyph in 16 poses, and takes up to 3 s.
+// Finding turned copies puts each glyph in 16 poses, and takes up to 5 s as a script is built.
 const copies_time_limit = 30s
 
 data WrongGroups { expected: Int, found: Int }
@@ -103,7 +103,7 @@ fn time_font(
   outlines: [Glyph],
   size: Size,
   edit rng: random.Rng,
-  level: Level = :turned,
+  level: Level = :moved,
 ) {
   time_groups(name, outlines, size, edit rng)
   time_copies(name, outlines, size, level, edit rng)
@@ -140,14 +140,8 @@ fn time_copies(name: Str, outlines: [Glyph], size: Size, level: Level, edit rng:
 
 // Times a font of the largest size whose glyphs all differ, though only in one respect. They'd all
 // share a bucket if a fingerprint left that out.
-fn time_alike(name: Str, edit rng: random.Rng, glyph_at: fn(Int) -> Glyph, level: Level = :turned) {
-  time_font(
-    "alike but for {name}",
-    List.filled_by(max_glyphs, glyph_at),
-    max_glyphs,
-    edit rng,
-    level,
-  )
+fn time_alike(name: Str, edit rng: random.Rng, glyph_at: fn(Int) -> Glyph) {
+  time_font("alike but for {name}", List.filled_by(max_glyphs, glyph_at), max_glyphs, edit rng)
 }
 
 fn line(size: Size) -> Contour { List.filled_by(size, at => on(at, 0)) }
@@ -161,7 +155,7 @@ fn main() {
     max_glyphs / 2,
     _ => List.filled_by(1 + rng.below(9), _ => random_contour(edit rng)),
   )
-  time_font("ordinary", ordinary, max_glyphs, edit rng)
+  time_font("ordinary", ordinary, max_glyphs, edit rng, :turned)
 
   time_font("all the same", ordinary[..1], max_glyphs, edit rng)
 
@@ -178,7 +172,6 @@ fn main() {
     [List.filled_by(32, at => Point { ..on(at, 0), on_curve: has_bit(index, at) })]
   })
 
-  // Some of these are each other's mirror images.
   time_alike("the order of their points", edit rng, index => {
     var points = line(40)
     for bit in 0..16 {
@@ -186,12 +179,12 @@ fn main() {
     }
 
     [points]
-  }, :moved)
+  })
 
   // Comparing each rotation with the best so far would take quadratic time on these.
   flat = List.filled(999_999, on(0, 0)) + [on(0, 1)]
   zigzag = List.filled_by(1_000_000, at => on(at % 2, 0))
-  time_font("long and repetitive", [[flat], [zigzag]], 6, edit rng)
+  time_font("long and repetitive", [[flat], [zigzag]], 6, edit rng, :turned)
 
   // Here it's the best start so far that loses, each time after a long run of matches.
   dip = List.filled(999_999, on(0, 1)) + [on(0, 0)]
