@@ -13,7 +13,7 @@ import ./core/grouping
 import ./core/order
 import ./core/outline
 import ./core/pose
-import ./core/recipe { follow }
+import ./core/recipe { can_follow, follow, makes }
 
 // Has the fields `x: i32`, `y: i32` and `on_curve: Bool`.
 pub type Point = order.Point
@@ -87,6 +87,9 @@ pub fn find_copies(glyphs: [Glyph], level: Level) -> Copies uses Random.bytes {
 // Returns the glyph that the recipe makes from this one. Point k of each contour is point start + k
 // of its source (start - k if backward), going round the loop, and then turned and moved.
 pub fn follow_recipe(recipe: Recipe, glyph: [Contour]) -> Glyph fails Misfit {
+  claim succeeds == can_follow(recipe, glyph)
+  claim if succeeds { makes(recipe, glyph, result) }
+
   follow(recipe, glyph)
 }
 
