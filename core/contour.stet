@@ -24,7 +24,10 @@ pub fn canonicalize(points: [Point]) -> List<Point> {
 
 // Starts a contour where that puts it first in order, and keeps its direction.
 pub fn rotate_to_least(edit points: List<Point>) {
+  claim points == least_rotation(old points)
+
   start = sole_least_point(points) else least_start(points)
+  proof if is_sole_least(points, start) { sole_least_is_the_start(points, start) }
   points.rotate_left(start)
 }
 
@@ -87,7 +90,7 @@ pub spec fn canonical(points: [Point]) -> List<Point> {
   if precedes(backward, forward) { backward } else { forward }
 }
 
-spec fn least_rotation(points: [Point]) -> List<Point> {
+pub spec fn least_rotation(points: [Point]) -> List<Point> {
   rotated(points, first_least_start(points, points.size))
 }
 

@@ -1,7 +1,7 @@
 // Works out the recipe that makes one glyph from another.
 
 import ./order { Point, is_before }
-import ./pose { Level, Pose, form_in, loop_in, offset_in, pose_at, pose_count, upright }
+import ./pose { Level, Pose, form_in, loops_in, offset_in, pose_at, pose_count, upright }
 import ./recipe { Direction, Recipe, Source, walk }
 import ./rotation { least_start }
 
@@ -22,10 +22,7 @@ fn recipe_in(kept: [List<Point>], made: [List<Point>], level: Level, pose: Pose)
   made_offset = offset_in(made, level, 0)
   offset = (kept_offset.0 - made_offset.0, kept_offset.1 - made_offset.1)
 
-  contours = pair_up(
-    kept.map(points => loop_in(points, pose, kept_offset)),
-    made.map(points => loop_in(points, upright, made_offset)),
-  )
+  contours = pair_up(loops_in(kept, pose, kept_offset), loops_in(made, upright, made_offset))
 
   sources = List.filled_by(made.size, at => {
     contour = contours[at]

@@ -3,10 +3,12 @@
 // A pose is one turn and one direction for a whole glyph, which is then moved to a fixed place if
 // the level allows that. Copies have the same poses in another order, so they have the same least.
 
-import ./contour { rotate_to_least }
-import ./order { Point, is_before }
+import ./contour { least_rotation, rotate_to_least }
+import ./order { Point, is_before, precedes }
 import ./outline { Contours }
-import ./recipe { Direction, Turn, turned, walk }
+import ./recipe {
+  Direction, Turn, after_steps, after_turn, all_in_range, is_coordinate, turned, walk,
+}
 
 pub table Level | turn_count: Int | can_move: Bool {
   in_place      | 1               | false
@@ -28,8 +30,12 @@ pub fn pose_at(number: Int) -> Pose {
 }
 
 pub fn least_form(glyph: [List<Point>], level: Level) -> Contours {
+  claim result == least_among(glyph, level, pose_count(level))
+
   var least = form_in(glyph, level, upright)
   for number in 1..pose_count(level) {
+    invariant least == least_among(glyph, level, number)
+
     form = form_in(glyph, level, pose_at(number))
     if form < least { least = form }
   }
@@ -39,15 +45,30 @@ pub fn least_form(glyph: [List<Point>], level: Level) -> Contours {
 
 // The glyph in one pose, with nothing left of where its contours started or what order they had.
 pub fn form_in(glyph: [List<Point>], level: Level, pose: Pose) -> Contours {
-  offset = offset_in(glyph, level, pose.turn)
-  var form = glyph.map(points => loop_in(points, pose, offset))
+  proved require allows(level, pose)
+  claim result == posed_form(glyph, level, pose)
+
+  var form = loops_in(glyph, pose, offset_in(glyph, level, pose.turn))
+  prove form == posed_loops(glyph, level, pose)
   form.sort_with((a, b) => is_before(a, b))
+  proof only_one_order(form, posed_loops(glyph, level, pose))
   form
 }
 
-// One contour in a pose, from its least start.
-pub fn loop_in(points: [Point], pose: Pose, offset: (Int, Int)) -> List<Point> {
+// Each contour in a pose, from its least start.
+pub fn loops_in(glyph: [List<Point>], pose: Pose, offset: (Int, Int)) -> Contours {
+  proved require every points in glyph { all_in_range(points, pose.turn, offset) }
+  claim result == glyph.map(points => least_rotation(placed(points, pose, offset)))
+
+  glyph.map(points => loop_in(points, pose, offset))
+}
+
+fn loop_in(points: [Point], pose: Pose, offset: (Int, Int)) -> List<Point> {
+  proved require all_in_range(points, pose.turn, offset)
+  claim result == least_rotation(placed(points, pose, offset))
+
   var posed = walk(points, 0, pose.turn, offset, pose.direction)
+  prove posed == placed(points, pose, offset)
   rotate_to_least(edit posed)
   posed
 }
@@ -55,15 +76,148 @@ pub fn loop_in(points: [Point], pose: Pose, offset: (Int, Int)) -> List<Point> {
 // Moves a turned glyph until its least x and its least y are both the least i32. That's the only
 // place where every glyph fits, since one may be as wide as the whole range.
 pub fn offset_in(glyph: [List<Point>], level: Level, turn: Turn) -> (Int, Int) {
+  claim result == home(glyph, level, turn)
+
   if not level.can_move { return (0, 0) }
 
   var left = 1 << 31, bottom = 1 << 31  // No turned point is beyond these.
-  for points in glyph {
-    for point in points {
+  for done, points in glyph {
+    invariant left == edge(glyph[..done], turn, :x) and bottom == edge(glyph[..done], turn, :y)
+
+    for at, point in points {
+      invariant left == least_along(points[..at], turn, :x, edge(glyph[..done], turn, :x))
+      invariant bottom == least_along(points[..at], turn, :y, edge(glyph[..done], turn, :y))
+
       (x, y) = turned(point, turn)
       (left, bottom) = (min(left, x), min(bottom, y))
     }
   }
 
   (-(1 << 31) - left, -(1 << 31) - bottom)
+}
+
+// The rest of this file is only for the proofs.
+
+pub spec fn allows(level: Level, pose: Pose) -> Bool { pose.turn < level.turn_count }
+
+// The plain version of `least_form`, for the first `count` poses.
+pub spec fn least_among(glyph: [List<Point>], level: Level, count: Int) -> List<List<Point>> {
+  require 1 <= count <= 16
+  decreases count
+  claim any number in 0..count { result == posed_form(glyph, level, pose_at(number)) }
+  claim every number in 0..count { not (posed_form(glyph, level, pose_at(number)) < result) }
+
+  form = posed_form(glyph, level, pose_at(count - 1))
+  if count == 1 { return form }
+  least = least_among(glyph, level, count - 1)
+  if form < least { form } else { least }
+}
+
+// The plain version of `form_in`.
+pub spec fn posed_form(glyph: [List<Point>], level: Level, pose: Pose) -> List<List<Point>> {
+  opaque
+
+  in_order(posed_loops(glyph, level, pose))
+}
+
+pub spec fn posed_loops(glyph: [List<Point>], level: Level, pose: Pose) -> List<List<Point>> {
+  glyph.map(points => least_rotation(placed(points, pose, home(glyph, level, pose.turn))))
+}
+
+// What a walk from point 0 gives, so long as every point stays in range.
+pub spec fn placed(points: [Point], pose: Pose, offset: (Int, Int)) -> List<Point> {
+  opaque
+
+  claim result.size == points.size
+  claim every k in 0..points.size {
+    result[k] == moved(points[after_steps(0, k, pose.direction, points.size)], pose.turn, offset)
+  }
+
+  range_list(0, points.size).map(k => {
+    moved(points[after_steps(0, k, pose.direction, points.size)], pose.turn, offset)
+  })
+}
+
+pub spec fn moved(point: Point, turn: Int, offset: (Int, Int)) -> Point {
+  x = along(point, turn, :x) + offset.0
+  y = along(point, turn, :y) + offset.1
+  if is_coordinate(x) and is_coordinate(y) {
+    Point { ..point, x: i32(x), y: i32(y) }
+  } else {
+    point
+  }
+}
+
+// The plain version of `offset_in`.
+pub spec fn home(glyph: [List<Point>], level: Level, turn: Int) -> (Int, Int) {
+  claim if turn == 0 or level.can_move {
+    every points in glyph { all_in_range(points, turn, result) }
+  }
+
+  if not level.can_move { return (0, 0) }
+  (-(1 << 31) - edge(glyph, turn, :x), -(1 << 31) - edge(glyph, turn, :y))
+}
+
+pub type Axis = x | y
+
+pub spec fn along(point: Point, turn: Int, axis: Axis) -> Int {
+  (x, y) = after_turn(turn, point.x, point.y)
+  if axis == :x { x } else { y }
+}
+
+// The least that any point could have along this axis. The most is 2^32 - 1 beyond it.
+spec fn floor(turn: Int, axis: Axis) -> Int {
+  min(
+    along(Point { x: -2147483648, y: -2147483648, on_curve: true }, turn, axis),
+    along(Point { x: 2147483647, y: 2147483647, on_curve: true }, turn, axis),
+  )
+}
+
+// The least that the turned glyph has along this axis.
+pub spec fn edge(glyph: [List<Point>], turn: Int, axis: Axis) -> Int {
+  claim floor(turn, axis) <= result <= 1 << 31
+  claim every points in glyph { is_beyond(points, turn, axis, result) }
+  claim if has_points(glyph) {
+    any points in glyph { not is_beyond(points, turn, axis, result + 1) }
+  } else {
+    result == 1 << 31
+  }
+
+  last = glyph.last() else return 1 << 31
+  least_along(last, turn, axis, edge(glyph[..glyph.size - 1], turn, axis))
+}
+
+spec fn least_along(points: [Point], turn: Int, axis: Axis, so_far: Int) -> Int {
+  claim min(floor(turn, axis), so_far) <= result <= so_far
+  claim is_beyond(points, turn, axis, result)
+  claim result == so_far or not is_beyond(points, turn, axis, result + 1)
+
+  last = points.last() else return so_far
+  min(least_along(points[..points.size - 1], turn, axis, so_far), along(last, turn, axis))
+}
+
+pub spec fn is_beyond(points: [Point], turn: Int, axis: Axis, bound: Int) -> Bool {
+  every point in points { along(point, turn, axis) >= bound }
+}
+
+pub spec fn has_points(glyph: [List<Point>]) -> Bool {
+  any points in glyph { points.size > 0 }
+}
+
+// The plain version of sorting contours.
+pub spec fn in_order(loops: [List<Point>]) -> List<List<Point>> {
+  claim is_permutation(result, loops)
+  claim result.sorted((a, b) => precedes(a, b))
+
+  last = loops.last() else return []
+  rest = in_order(loops[..loops.size - 1])
+  at = rest.find_where(other => precedes(last, other)) else rest.size
+  rest[..at] + [last] + rest[at..]
+}
+
+pub proof fn only_one_order(form: [List<Point>], loops: [List<Point>]) {
+  require is_permutation(form, loops), form.sorted((a, b) => precedes(a, b))
+  claim form == in_order(loops)
+
+  permutation_sorted(form, in_order(loops), (a, b) => precedes(a, b))
 }
