@@ -29,7 +29,7 @@ proof fn same_loop_has_same_form(a: [Point], b: [Point]) {
 }
 
 // Each one's least rotation is among the other's rotations, so neither comes first.
-proof fn rotation_has_same_least(a: [Point], b: [Point]) {
+pub proof fn rotation_has_same_least(a: [Point], b: [Point]) {
   require is_rotation(a, b)
   claim least_rotation(a) == least_rotation(b)
 
@@ -69,7 +69,7 @@ proof fn same_loop_is_transitive(a: [Point], b: [Point], c: [Point]) {
   }
 }
 
-proof fn rotation_is_symmetric(a: [Point], b: [Point]) {
+pub proof fn rotation_is_symmetric(a: [Point], b: [Point]) {
   require is_rotation(a, b)
   claim is_rotation(b, a)
 
@@ -80,7 +80,7 @@ proof fn rotation_is_symmetric(a: [Point], b: [Point]) {
   }
 }
 
-proof fn rotation_is_transitive(a: [Point], b: [Point], c: [Point]) {
+pub proof fn rotation_is_transitive(a: [Point], b: [Point], c: [Point]) {
   require is_rotation(a, b), is_rotation(b, c)
   claim is_rotation(a, c)
 

@@ -3,12 +3,18 @@
 // A pose is one turn and one direction for a whole glyph, which is then moved to a fixed place if
 // the level allows that. Copies have the same poses in another order, so they have the same least.
 
-import ./contour { least_rotation, rotate_to_least }
+import ./contour {
+  is_rotation, least_rotation, rotate_to_least, rotation_has_same_least, rotation_is_symmetric,
+}
 import ./order { Point, is_before, precedes }
 import ./outline { Contours }
 import ./recipe {
-  Direction, Turn, after_steps, after_turn, all_in_range, is_coordinate, turned, walk,
+  Direction, Recipe, Turn, after_steps, after_turn, all_in_range, is_coordinate, is_moved, is_walk,
+  makes, turned, walk, walk_is_in_range,
 }
+import ./rotation { rotated, wrapped }
+
+part pose_proofs
 
 pub table Level | turn_count: Int | can_move: Bool {
   in_place      | 1               | false
@@ -97,6 +103,20 @@ pub fn offset_in(glyph: [List<Point>], level: Level, turn: Turn) -> (Int, Int) {
 }
 
 // The rest of this file is only for the proofs.
+
+// Whether a recipe at this level makes `b` from `a`. It says what a user means by "a copy", and
+// doesn't depend on forms or on the columns of `Level`.
+pub spec fn is_copy(a: [List<Point>], b: [List<Point>], level: Level) -> Bool {
+  any recipe: Recipe { is_at_level(recipe, level) and makes(recipe, a, b) }
+}
+
+pub spec fn is_at_level(recipe: Recipe, level: Level) -> Bool {
+  match level {
+    :in_place => recipe.turn == 0 and recipe.offset == (0, 0)
+    :moved => recipe.turn == 0
+    :turned => true
+  }
+}
 
 pub spec fn allows(level: Level, pose: Pose) -> Bool { pose.turn < level.turn_count }
 
