@@ -1,10 +1,12 @@
 // Groups the glyphs that are copies of each other, and gives each one a recipe.
 
-import ./grouping { Grouping, group_by_form }
-import ./matching { recipe_between }
+import ./grouping { Grouping, group_by_form, is_partition }
+import ./matching { least_form_decides_copy, recipe_between }
 import ./outline { Contours }
-import ./pose { Level, least_form }
-import ./recipe { Recipe, Source }
+import ./pose {
+  Level, is_at_level, is_copy, least_among, least_form, pose_count, same_least_has_matching_pose,
+}
+import ./recipe { Recipe, Source, makes }
 
 pub data Copies {
   // The first glyph of each group is the one that's kept.
@@ -14,23 +16,72 @@ pub data Copies {
 }
 
 pub fn find(glyphs: [Contours], level: Level, fingerprint_of: pure fn(Contours) -> u64) -> Copies {
-  grouping = group_by_form(glyphs, glyph => least_form(glyph, level), fingerprint_of)
+  claim is_partition(result.grouping, glyphs.size)
+  claim matches_copies(result.grouping, glyphs, level)
+  claim rebuilds_all(result, glyphs, level)
+  claim before grouping.is_same_form(a, b) { fingerprint_of(a) == fingerprint_of(b) }
+
+  found = group_by_form(glyphs, glyph => least_form(glyph, level), fingerprint_of)
+
+  prove every a in 0..glyphs.size {
+    every b in 0..glyphs.size {
+      (found.group_of[a] == found.group_of[b]) == is_copy(glyphs[a], glyphs[b], level)
+    }
+  } by {
+    least_form_decides_copy(glyphs[a], glyphs[b], level)
+  }
 
   var recipes = List<Recipe>()
   for index, glyph in glyphs {
-    kept = grouping.groups[grouping.group_of[index]][0]
+    invariant recipes.size == index
+    invariant every done in 0..index {
+      is_at_level(recipes[done], level)
+        and makes(recipes[done], glyphs[kept_for(found, done)], glyphs[done])
+    }
+
+    kept = found.groups[found.group_of[index]][0]
     if kept == index {
-      recipes.push(unchanged(glyph.size))
+      recipes.push(unchanged(glyph))
     } else {
+      proof same_least_has_matching_pose(glyphs[kept], glyph, level)
       recipes.push(recipe_between(glyphs[kept], glyph, level) else never)
     }
   }
 
-  Copies { grouping, recipes }
+  Copies { grouping: found, recipes }
 }
 
 // Most glyphs are kept, and this saves searching for their recipes.
-fn unchanged(contour_count: Size) -> Recipe {
-  sources = List.filled_by(contour_count, contour => Source { contour, start: 0 })
+fn unchanged(glyph: Contours) -> Recipe {
+  claim is_at_level(result, :in_place) and makes(result, glyph, glyph)
+
+  sources = List.filled_by(glyph.size, contour => Source { contour, start: 0 })
   Recipe { turn: 0, offset: (0, 0), direction: :forward, sources }
+}
+
+// The rest of this file is only for the proofs.
+
+// Two glyphs share a group exactly when one is a copy of the other.
+pub spec fn matches_copies(found: Grouping, glyphs: [Contours], level: Level) -> Bool {
+  found.group_of.size == glyphs.size and every a in 0..glyphs.size {
+    every b in 0..glyphs.size {
+      (found.group_of[a] == found.group_of[b]) == is_copy(glyphs[a], glyphs[b], level)
+    }
+  }
+}
+
+// Each glyph has a recipe at this level, which makes it from its group's kept glyph.
+pub spec fn rebuilds_all(copies: Copies, glyphs: [Contours], level: Level) -> Bool {
+  copies.recipes.size == glyphs.size and every index, recipe in copies.recipes {
+    kept = kept_for(copies.grouping, index)
+    0 <= kept < glyphs.size
+      and is_at_level(recipe, level)
+      and makes(recipe, glyphs[kept], glyphs[index])
+  }
+}
+
+// The first glyph in this one's group, or -1 if there's none.
+pub spec fn kept_for(found: Grouping, index: Int) -> Int {
+  number = found.group_of.get(index) else return -1
+  found.groups.get(number)?.first() else -1
 }
