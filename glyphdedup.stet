@@ -80,6 +80,18 @@ pub fn group_glyphs(glyphs: [Glyph]) -> Grouping uses Random.bytes {
 // Where several recipes fit, it gives the lowest turn, and then forward before backward. Then each
 // contour in order takes the lowest unused source that fits, and the lowest start.
 pub fn find_copies(glyphs: [Glyph], level: Level) -> Copies uses Random.bytes {
+  claim grouping.is_partition(result.grouping, glyphs.size)
+  claim copies.matches_copies(result.grouping, glyphs, level)
+  claim copies.rebuilds_all(result, glyphs, level)
+
+  // As in `group_glyphs`, a font can't crowd a bucket.
+  claim before grouping.is_same_form(a, b) {
+    last Random.bytes returned drawn
+      and last new_run_key returned key
+      and fingerprint.is_made_of(key, drawn)
+      and fingerprint.of_glyph(key, a) == fingerprint.of_glyph(key, b)
+  }
+
   key = new_run_key()
   copies.find(glyphs, level, form => fingerprint.of_glyph(key, form))
 }

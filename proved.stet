@@ -2,10 +2,15 @@
 
 must be proved
 
-import ./glyphdedup { Contour, Point, RunKey, canonical_contour, canonical_glyph }
+import ./glyphdedup {
+  Contour, Glyph, Level, Point, Recipe, RunKey, canonical_contour, canonical_glyph,
+}
 import ./core/contour { canonical_decides_loop, same_loop }
 import ./core/fingerprint { only_siphash_can_collide, siphash_collides }
+import ./core/matching { least_form_decides_copy }
 import ./core/outline { form_decides_outline, same_outline }
+import ./core/pose { is_copy, least_form }
+import ./core/recipe { following_gives_what_it_makes, makes }
 import ./core/rotation { rotated }
 
 pub proof fn start_and_direction_are_ignored(points: [Point], start: Int, other: [Point]) {
@@ -71,4 +76,71 @@ pub proof fn different_outlines_collide_only_if_siphash_does(
 
   only_the_same_outline_has_the_same_form(a, b)
   only_siphash_can_collide(key, canonical_glyph(a), canonical_glyph(b))
+}
+
+// Following any glyph's recipe on its group's kept glyph isn't refused, and gives that glyph back.
+pub fn recipe_gives_back_its_glyph(glyphs: [Glyph], level: Level, index: Size) -> Bool {
+  require index < glyphs.size
+  claim succeeds and result
+
+  copies = glyphdedup.find_copies(glyphs, level)
+  kept = copies.grouping.groups[copies.grouping.group_of[index]][0]
+  proof following_gives_what_it_makes(copies.recipes[index], glyphs[kept], glyphs[index])
+  glyphdedup.follow_recipe(copies.recipes[index], glyphs[kept]) == glyphs[index]
+}
+
+// Glyphs that aren't copies can't be crafted to have one fingerprint either.
+pub proof fn only_copies_share_a_bucket_unless_siphash_collides(
+  key: RunKey,
+  a: [Contour],
+  b: [Contour],
+  level: Level,
+) {
+  require not is_copy(a, b, level)
+  require fingerprint.of_glyph(key, least_form(a, level))
+    == fingerprint.of_glyph(key, least_form(b, level))
+  claim siphash_collides(key, least_form(a, level), least_form(b, level))
+
+  least_form_decides_copy(a, b, level)
+  only_siphash_can_collide(key, least_form(a, level), least_form(b, level))
+}
+
+// The rest check what `makes` means, without restating it. First, no contour is lost or resized.
+pub proof fn recipe_loses_no_contour(recipe: Recipe, glyph: [Contour], made: [Contour]) {
+  require makes(recipe, glyph, made)
+  claim made.size == glyph.size
+  claim every contour in 0..glyph.size {
+    any at in 0..made.size {
+      recipe.sources[at].contour == contour and made[at].size == glyph[contour].size
+    }
+  }
+
+  pigeonhole_in_range(recipe.sources, source => source.contour, 0, glyph.size)
+}
+
+// Second, nothing is bent, scaled or moved on its own: any two points, even of different contours,
+// are as far apart as the two that they came from.
+pub proof fn recipe_keeps_distances(
+  recipe: Recipe,
+  glyph: [Contour],
+  made: [Contour],
+  i: Int,
+  j: Int,
+) {
+  require makes(recipe, glyph, made), 0 <= i < made.size, 0 <= j < made.size
+  claim every p in made[i] {
+    every q in made[j] {
+      any from_p in glyph[recipe.sources[i].contour] {
+        any from_q in glyph[recipe.sources[j].contour] {
+          spans(p, q) == spans(from_p, from_q) and p.on_curve == from_p.on_curve
+        }
+      }
+    }
+  }
+}
+
+// The shorter and the longer side of the box between two points.
+spec fn spans(p: Point, q: Point) -> (Int, Int) {
+  (wide, high) = (max(p.x - q.x, q.x - p.x), max(p.y - q.y, q.y - p.y))
+  (min(wide, high), max(wide, high))
 }
