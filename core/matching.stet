@@ -6,11 +6,10 @@ import ./contour {
 }
 import ./order { Point, is_before, precedes }
 import ./pose {
-  Level, Pose, allows, can_walk, contour_at, copy_has_same_least, form_in, has_matching_pose,
-  has_points, home, in_order, is_at_level, is_copy, least_among, loops_in, offset_in,
-  only_one_order, placed, pose_at, pose_count, posed_form, posed_loops,
-  same_least_has_matching_pose, start_rotates, upright, walk_gives_loop, walks_are_rotations,
-  walks_combine,
+  Level, Pose, allows, can_walk, contour_at, copy_has_same_least, form_in, has_matching_pose, home,
+  in_order, is_at_level, is_copy, least_among, loops_in, offset_in, only_one_order, placed, pose_at,
+  pose_count, posed_form, posed_loops, same_least_has_matching_pose, start_rotates, upright,
+  walks_are_rotations, walks_combine,
 }
 import ./recipe { Recipe, Source, all_in_range, is_walk, makes, walk }
 import ./rotation { first_least_start, least_start, rotated, rotations_add }
@@ -24,8 +23,6 @@ pub fn recipe_between(kept: [List<Point>], made: [List<Point>], level: Level) ->
 
   wanted = form_in(made, level, upright)
   for number in 0..pose_count(level) {
-    invariant every tried in 0..number { posed_form(kept, level, pose_at(tried)) != wanted }
-
     pose = pose_at(number)
     if form_in(kept, level, pose) == wanted { return recipe_in(kept, made, level, pose) }
   }
@@ -82,7 +79,6 @@ fn pair_up(offered: [List<Point>], wanted: [List<Point>]) -> List<Int> {
 
   var pairs = List.filled(wanted.size, 0)
   for rank, at in wanted_order {
-    invariant pairs.size == wanted.size
     invariant every done in 0..rank { pairs[wanted_order[done]] == offered_order[done] }
 
     pairs[at] = offered_order[rank]
@@ -111,7 +107,6 @@ fn lowest_start(points: [Point], pose: Pose, offset: (Int, Int), made: [Point]) 
   proof walks_are_rotations(points, pose, offset, made)
   from_zero = walk(points, 0, pose.turn, offset, pose.direction)
   prove from_zero == placed(points, pose, offset)
-  proof rotation_is_symmetric(from_zero, made)
 
   start = match pose.direction {
     :forward => lowest_shift(from_zero, made)

@@ -18,8 +18,6 @@ proof fn sorted_positions_pair_up(positions: [Int], loops: [List<Point>]) {
   claim is_pairing(positions, loops, in_order(loops))
 
   all = range_list(0, loops.size)
-  permutation_distinct(positions, all, at => at)
-  permutation_map(positions, all, at => contour_at(loops, at))
   prove all.map(at => contour_at(loops, at)) == loops
   only_one_order(positions.map(at => contour_at(loops, at)), loops)
 }
@@ -52,14 +50,13 @@ proof fn least_starts_give_shift(from: [Point], to: [Point]) {
   claim rotated(from, shift) == to
 
   ahead = rotated(from, lead)
-  prove is_rotation(from, ahead)
   rotation_has_same_least(from, ahead)
   rotation_has_same_least(from, to)
   rotations_add(from, lead, shift)
   rotations_add(from, shift, lead)
+
+  // Both sides are the least rotation, so they were equal before they were rotated by `lead`.
   prove rotated(rotated(from, shift), lead) == rotated(to, lead)
-  rotations_add(rotated(from, shift), lead, to.size - lead)
-  rotations_add(to, lead, to.size - lead)
 }
 
 proof fn same_form_has_same_loops(
@@ -172,7 +169,6 @@ proof fn same_form_has_recipe(kept: [List<Point>], made: [List<Point>], level: L
   require posed_form(kept, level, pose) == posed_form(made, level, upright)
   claim is_copy(kept, made, level)
 
-  same_form_has_same_loops(kept, made, level, pose)
   pairs = some_pairing(posed_loops(kept, level, pose), posed_loops(made, level, upright))
   paired_contours_can_walk(kept, made, level, pose, pairs)
 

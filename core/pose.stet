@@ -12,7 +12,7 @@ import ./recipe {
   Direction, Recipe, Turn, after_steps, after_turn, all_in_range, is_coordinate, is_moved, is_walk,
   makes, turned, walk, walk_is_in_range,
 }
-import ./rotation { rotated, wrapped }
+import ./rotation { rotated }
 
 part pose_proofs
 
@@ -40,8 +40,6 @@ pub fn least_form(glyph: [List<Point>], level: Level) -> Contours {
 
   var least = form_in(glyph, level, upright)
   for number in 1..pose_count(level) {
-    invariant least == least_among(glyph, level, number)
-
     form = form_in(glyph, level, pose_at(number))
     if form < least { least = form }
   }
@@ -238,6 +236,4 @@ pub spec fn in_order(loops: [List<Point>]) -> List<List<Point>> {
 pub proof fn only_one_order(form: [List<Point>], loops: [List<Point>]) {
   require is_permutation(form, loops), form.sorted((a, b) => precedes(a, b))
   claim form == in_order(loops)
-
-  permutation_sorted(form, in_order(loops), (a, b) => precedes(a, b))
 }

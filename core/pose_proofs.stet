@@ -73,21 +73,6 @@ pub proof fn start_rotates(
     } else {
       rotated(made, start) == from_zero
     }
-
-  size = points.size
-  prove every k in 0..size {
-    is_moved(points[after_steps(0, k, pose.direction, size)], pose.turn, offset, from_zero[k])
-  }
-
-  if is_walk(points, start, pose.turn, offset, pose.direction, made) {
-    if pose.direction == :forward {
-      prove every k in 0..size { rotated(from_zero, start)[k] == made[k] }
-    } else {
-      prove every k in 0..size { rotated(made, start)[k] == from_zero[k] }
-    }
-  } else if pose.direction == :backward and rotated(made, start) == from_zero {
-    prove every k in 0..size { made[k] == from_zero[wrapped(k + size - start, size)] }
-  }
 }
 
 pub proof fn walks_are_rotations(points: [Point], pose: Pose, offset: (Int, Int), made: [Point]) {
@@ -102,22 +87,10 @@ pub proof fn walks_are_rotations(points: [Point], pose: Pose, offset: (Int, Int)
   } by {
     walk_is_in_range(points, start, pose.turn, offset, pose.direction, made)
     start_rotates(points, start, pose, offset, made)
-    if pose.direction == :backward { rotation_is_symmetric(made, from_zero) }
   }
 
   if all_in_range(points, pose.turn, offset) and is_rotation(from_zero, made) {
     rotation_is_symmetric(from_zero, made)
-    prove every shift in 0..=points.size {
-      if (if pose.direction == :forward {
-        rotated(from_zero, shift) == made
-      } else {
-        rotated(made, shift) == from_zero
-      }) {
-        can_walk(points, pose, offset, made)
-      }
-    } by {
-      start_rotates(points, if shift < points.size { shift } else { 0 }, pose, offset, made)
-    }
   }
 }
 
@@ -173,16 +146,12 @@ pub proof fn walks_combine(
     } by {
       in_b = after_steps(second, k, next.direction, size)
       in_a = after_steps(first, in_b, pose.direction, size)
-      prove in_a == after_steps(start, k, both.direction, size)
       moves_combine(a[in_a], pose.turn, offset, b[in_b], next.turn, next_offset, c[k])
     }
-
-    prove is_walk(a, start, both.turn, both_offset, both.direction, c)
   }
 }
 
-// A contour can be walked to its loop in a pose, and any other walk in that pose has that loop too.
-pub proof fn walk_gives_loop(points: [Point], pose: Pose, offset: (Int, Int)) {
+proof fn walk_gives_loop(points: [Point], pose: Pose, offset: (Int, Int)) {
   require all_in_range(points, pose.turn, offset)
   claim can_walk(points, pose, offset, least_rotation(placed(points, pose, offset)))
 
@@ -207,12 +176,6 @@ proof fn walk_keeps_loop(
   prove rotated(of_b, 0) == of_b
   walks_are_rotations(b, next, next_offset, of_b)
   walks_combine(a, pose, offset, b, next, next_offset, of_b)
-  walks_are_rotations(
-    a,
-    combined(pose, next),
-    combined_offset(offset, next.turn, next_offset),
-    of_b,
-  )
   rotation_has_same_least(of_a, of_b)
 }
 
@@ -304,8 +267,6 @@ proof fn walk_shifts_edge(
 
   claim edge(b, turn, axis) == edge(a, both, axis) + shift
 
-  prove every at in 0..a.size { a[at].size == b[at].size }
-  prove has_points(b)
   prove every at in 0..a.size {
     is_beyond(b[at], turn, axis, edge(a, both, axis) + shift)
       and is_beyond(a[at], both, axis, edge(b, turn, axis) - shift)
@@ -332,6 +293,8 @@ proof fn walks_keep_form(
   if has_points(a) {
     walk_shifts_edge(a, pose, offset, b, next.turn, :x)
     walk_shifts_edge(a, pose, offset, b, next.turn, :y)
+
+    // So both glyphs end up in the same place.
     prove home(a, level, both.turn) == combined_offset(offset, next.turn, b_home)
   }
 
@@ -340,8 +303,6 @@ proof fn walks_keep_form(
   } by {
     if a[at].size > 0 { walk_keeps_loop(a[at], pose, offset, b[at], next, b_home) }
   }
-
-  prove posed_loops(b, level, next) == posed_loops(a, level, both)
 }
 
 proof fn order_keeps_form(a: [List<Point>], b: [List<Point>], level: Level, pose: Pose) {
@@ -349,11 +310,8 @@ proof fn order_keeps_form(a: [List<Point>], b: [List<Point>], level: Level, pose
   claim posed_form(a, level, pose) == posed_form(b, level, pose)
 
   permutation_has_same_items(a, b)
-  prove has_points(a) == has_points(b)
   prove edge(a, pose.turn, :x) == edge(b, pose.turn, :x)
   prove edge(a, pose.turn, :y) == edge(b, pose.turn, :y)
-  offset = home(a, level, pose.turn)
-  permutation_map(a, b, points => least_rotation(placed(points, pose, offset)))
   prove is_permutation(posed_loops(a, level, pose), posed_loops(b, level, pose))
   only_one_order(in_order(posed_loops(a, level, pose)), posed_loops(b, level, pose))
 }
@@ -384,12 +342,10 @@ pub proof fn recipe_keeps_form(
 
   positions = recipe.sources.map(source => source.contour)
   positions_are_a_permutation(positions)
-  permutation_map(positions, range_list(0, a.size), at => contour_at(a, at))
   picked = positions.map(at => contour_at(a, at))
   prove range_list(0, a.size).map(at => contour_at(a, at)) == a
   order_keeps_form(picked, a, level, combined(pose, next))
 
-  prove every at in 0..a.size { can_walk(picked[at], pose, recipe.offset, b[at]) }
   walks_keep_form(picked, level, pose, recipe.offset, b, next)
 }
 
@@ -434,6 +390,8 @@ proof fn form_keeps_form(glyph: [List<Point>], level: Level, pose: Pose, next: P
 
   offset = home(glyph, level, pose.turn)
   loops = posed_loops(glyph, level, pose)
+
+  // Its loops are walks of the glyph's contours, and sorting them changes nothing.
   prove every at in 0..glyph.size { can_walk(glyph[at], pose, offset, loops[at]) } by {
     walk_gives_loop(glyph[at], pose, offset)
   }
@@ -465,7 +423,6 @@ pub proof fn same_least_has_matching_pose(a: [List<Point>], b: [List<Point>], le
   } by {
     back = undone(pose_at(j))
     poses_form_a_group(level, pose_at(j), upright)
-    poses_form_a_group(level, pose_at(i), back)
     form_keeps_form(a, level, pose_at(i), back)
     form_keeps_form(b, level, pose_at(j), back)
     prove number_of(combined(pose_at(i), back)) < count
