@@ -1,6 +1,8 @@
 # glyphdedup
 A Stet package that finds the glyphs of a font that have the same outline, so that a font tool can store one and point the rest at it. Two glyphs match if they have the same contours, wherever each contour starts, whichever way it runs and whatever order they're in. Points have to match exactly, with their on-curve flags, so a moved or scaled copy is a different outline.
 
+It can also [find copies](#finding-copies) that are moved, mirrored or rotated, and say how to rebuild each one. That call respects holes.
+
 ## Using it
 Add this folder to your project with `stet add DIR fonts/glyphdedup`, and put an indented `may use Random` below its entry in your package.stet, so that it can draw a key.
 
@@ -24,21 +26,67 @@ fn main() {
 | Call | What it returns |
 |-|-|
 | `group_glyphs(glyphs)` | `groups`, which lists the positions of each group's glyphs, and `group_of`, which has each glyph's group. Both follow the order of the input, and are the same in every run. |
+| `find_copies(glyphs, level)` | `grouping`, which has the groups of copies in the same form and order, and `recipes`, which has each glyph's recipe. Both are the same in every run. |
+| `follow_recipe(recipe, glyph)` | The glyph that the recipe makes from this one. It fails with a `Misfit` if it can't. |
 | `canonical_contour(points)` | The contour from the start and in the direction that come first, comparing points by x, then y, then off-curve before on-curve. |
 | `canonical_glyph(glyph)` | The glyph's canonical contours, sorted by size and then by their points. |
-| `new_run_key()` | A random key for the next two calls. `group_glyphs` draws its own. |
+| `new_run_key()` | A random key for the next two calls. `group_glyphs` and `find_copies` draw their own. |
 | `contour_fingerprint(key, points)`, `glyph_fingerprint(key, glyph)` | A 64-bit SipHash of the canonical form. Equal fingerprints don't prove a match, and they mean nothing under another key, so don't save them. |
 
-Coordinates are `i32`s. No call can fail. demo/main.stet is a longer example, which `stet build demo/main.stet -o tmp/demo && tmp/demo` builds and runs.
+Coordinates are `i32`s. Only `follow_recipe` can fail. demo/main.stet is a longer example, which `stet build demo/main.stet -o tmp/demo && tmp/demo` builds and runs.
 
-**Directions are ignored, so holes are too.** A font marks a hole by running the inner contour the other way. So store the first glyph of each group as you passed it, and never a canonical form. And if a font has both a ring and the same two contours running the same way, which draw a solid shape, they're put in one group (see NOTES.md).
+**`group_glyphs` ignores directions, and so holes too.** A font marks a hole by running the inner contour the other way. So store the first glyph of each group as you passed it, and never a canonical form. And if a font has both a ring and the same two contours running the same way, which draw a solid shape, they're put in one group. If you care about holes, use `find_copies(glyphs, :in_place)` instead.
 
-**Only the points that you pass are compared.** Widths, hints and variations are for you to check, and so are these:
+**Only the points that you pass are compared,** by `find_copies` too. Widths, hints and variations are for you to check, and so are these:
 - Expand a composite glyph, such as an accented letter, into its contours first. Every glyph that's passed with no contours is grouped with the space.
 - Group TrueType and CFF glyphs in separate calls. Two off-curve points in a row are two quadratic curves in one and a cubic in the other, so the same points draw different shapes.
 - Don't repeat a contour's first point at its end. It counts as another point, so the contour wouldn't match a copy that starts elsewhere.
 
+## Finding copies
+Brackets, arrows and turned letters are often one drawing, which a tool can store once and use in composites. Of the 3,583 simple glyphs in DejaVu Sans, `group_glyphs` saves 18, and `find_copies` saves up to 457.
+
+```stet
+import fonts/glyphdedup { Glyph, Point }
+
+fn on(x: i32, y: i32) -> Point { Point { x, y, on_curve: true } }
+
+fn main() {
+  glyphs: List<Glyph> = [[[on(0, 0), on(40, 0), on(0, 30)]], [[on(50, 0), on(50, 30), on(10, 0)]]]
+
+  copies = glyphdedup.find_copies(glyphs, :turned)
+  Console.print("{copies.grouping.groups}")  // [[0, 1]]
+
+  // The first glyph of a group is kept, and each recipe starts from that one.
+  kept = copies.grouping.groups[copies.grouping.group_of[1]][0]
+  recipe = copies.recipes[1]
+  Console.print("{recipe.turn}, {recipe.offset}, {recipe.direction.name}")  // 1, (50, 0), backward
+  Console.print("{glyphdedup.follow_recipe(recipe, glyphs[kept]) == glyphs[1]}")  // true
+}
+```
+
+A glyph is a copy of another if a recipe at your level makes it.
+
+| Level | Turn | Offset |
+|-|-|-|
+| `:in_place` | 0 | (0, 0) |
+| `:moved` | 0 | Any |
+| `:turned` | Any | Any |
+
+| A `Recipe`'s field | What it says |
+|-|-|
+| `turn` | Turns 0 to 7 take (x, y) to (x, y), (-x, y), (x, -y), (-x, -y), (y, x), (-y, x), (y, -x) and (-y, -x). The type `Turn` holds no other number, so check one from a file with `Turn.of(number)`. |
+| `offset` | A pair of `Int`s that's added after the turn. It's exact, and may be beyond the range of an `i32`. |
+| `direction` | `:forward` or `:backward`, for the whole glyph. So a ring is never a copy of the solid that has the same contours. |
+| `sources` | A `Source { contour, start }` for each contour that's made, in order. Each contour of the other glyph is used exactly once. |
+
+Point k of a contour is point `start + k` of its source (`start - k` if backward), going round the loop, and then turned and moved. Flags never change. Everything counts from 0, in the glyphs as you passed them, so you can carry hints and variations across.
+
+Where several recipes fit, you get the lowest turn, and then forward before backward. Then each contour, in order, takes the lowest unused source contour that fits, and the lowest start. So a kept glyph's recipe changes nothing. An empty contour's start is 0, and a glyph with no points has an offset of (0, 0).
+
+Use `follow_recipe` to check a font before it ships. It fails with `:wrong_source_count`, or else with `:no_such_contour(at)`, `:contour_used_twice(at)`, `:no_such_start(at)` or `:point_out_of_range(at)`, where `sources[at]` is the one at fault.
+
 ## What's proved
+Of outlines that match:
 - Rotating or reversing a contour never changes its canonical form, and a canonical contour is left unchanged.
 - A canonical contour is the input, rotated and perhaps reversed. Two contours, or two glyphs, have equal canonical forms exactly when they match.
 - Glyphs that match have the same number of contours, and each contour of one is in the other. Restarting, reversing and reordering a glyph's contours always gives a match.
@@ -47,21 +95,32 @@ Coordinates are `i32`s. No call can fail. demo/main.stet is a longer example, wh
 - Every glyph is in exactly one group, once. No group is empty, `groups` and `group_of` agree, and both are in the order of the input.
 - `group_glyphs` only compares two canonical forms if they have the same fingerprint, under a key that's made of 16 random bytes drawn in that call.
 - A fingerprint is SipHash-1-3, under its key, of every point and flag of every contour of the canonical form, or 0 for a glyph with no contours. Glyphs that don't match share one only if SipHash itself gives two different inputs the same output, or gives an output of 0.
+
+Of copies:
+- Following any glyph's recipe on its group's kept glyph is never refused, and gives back that glyph point for point. The recipe is at the level that you chose.
+- Two glyphs are in the same group exactly when a recipe at that level makes one from the other, whatever the key and even if fingerprints collide. The groups have the same form and order as above, with every glyph in exactly one.
+- `follow_recipe` refuses just the recipes that don't fit the glyph or would put a point out of range. For any other, it returns the glyph that's described above, with nothing wrapped round.
+- A recipe loses no contour, and keeps the distance between any two points, even of different contours.
+- To find a glyph's group, `find_copies` only compares two forms if they have the same fingerprint, under a key that's drawn in that call. Glyphs that aren't copies share one only if SipHash collides or gives 0, as above.
+
+Of both:
 - Every call ends, and none panics, unless memory runs out. The search for a contour's start reads at most three pairs of points for each point, in each direction.
 
 The rules about several calls are in proved.stet, and the others are on the functions in glyphdedup.stet and core/.
 
 ## Where the proofs stop
-- **They don't show that glyphs that match look the same.** Holes, composite glyphs and mixed kinds of curve can each make them differ, as described above.
+- **They don't show that glyphs that match look the same.** Composite glyphs and mixed kinds of curve can make them differ, and so can holes under `group_glyphs`, as described above.
 - **They don't show that SipHash is hard to collide.** That a crafted font can't fill one bucket rests on that, and on the key being unpredictable and secret. The key comes from your program's `Random`, so don't provide a seeded one for fonts that you don't trust.
-- **They count two kinds of work, and not time.** Those are the forms that are compared by `is_same_form`, and the points that the search reads by `point_after`. Work that goes round those two isn't counted, and nor are the sort of a glyph's contours and the lookups in std's Map.
-- They take the claims of Stet's standard library as given, including that its SipHash follows its definition.
+- **They count two kinds of work, and not time.** Those are the forms that are compared by `is_same_form`, and the points that the search reads by `point_after`. Work that goes round those two isn't counted, and nor are the sort of a glyph's contours, the lookups in std's Map, or the turns that `find_copies` tries and its search for each recipe.
+- They take the claims of Stet's standard library as given, including that its SipHash follows its definition. The rules about copies also rest on some that the library marks as assumed, and doesn't prove.
 
 No rule is checked at run time.
 
 ## What's only tested
 - That points are put in the order given above, and that the results agree with a slow model, even when fingerprints are forced to collide.
+- Which recipe is chosen where several fit, that it's the same whatever the fingerprints are, and that a glyph with no points gets an offset of (0, 0). These are compared with a slow model that tries every recipe.
+- Which `Misfit` a refusal gives, and that a ring isn't a copy of its solid.
 - That fingerprints agree with another implementation of SipHash, that each byte of the key affects them, and that near-identical glyphs get different ones.
-- The time for a whole font. test/large_fonts.stet groups an ordinary font, ten crafted ones and two merged ones of 1.5 million glyphs, and fails if one takes 10 s of processor time. On one core, 65,535 glyphs with 6.5 million points took about 0.1 s, and the slowest crafted font, with 6 million, about 0.7 s.
+- The time for a whole font. test/large_fonts.stet tries an ordinary font, twelve crafted ones and merged ones of 1.5 million glyphs. It fails if grouping one or following its recipes takes 10 s of processor time, or finding its copies takes 30 s. On one core, grouping 65,535 glyphs with 6.5 million points took about 0.1 s, and the slowest crafted font, with 6 million, about 0.7 s. Finding turned copies tries 8 turns of each glyph in both directions, and took about 2 s and 7 s on those two.
 
-Memory isn't proved or tested. Grouping keeps one copy of each distinct outline while it runs.
+Memory isn't proved or tested. Grouping keeps one copy of each distinct outline while it runs, and so does `find_copies`.
