@@ -18,10 +18,16 @@ Of `find_copies` and `follow_recipe`, where a glyph's contours are reversed all 
 8. Finding copies can't fail, and gives the same answer in every run. Offsets are exact, and nothing wraps round.
 9. A recipe that doesn't fit the glyph, or that would put a point out of range, is refused without a crash.
 
-Of both:
+Of both, with or without labels:
 
 10. Every glyph that I pass is in exactly one group.
-11. A crafted font can't crowd one bucket, or make a call take quadratic time in glyphs, contours or points.
+11. A crafted font can't crowd one bucket, or make a call take quadratic time in glyphs, contours, points or the numbers in its labels.
+
+Of `group_labeled_glyphs` and `find_labeled_copies`, which keep rules 4, 6 and 8, and rules 5 and 7 among glyphs whose labels are equal:
+
+12. Two glyphs share a group exactly when their labels are equal and they'd share one without labels. Labels are equal when they have the same numbers in the same order.
+13. If all the labels are equal, the groups and recipes are just those that I get without labels.
+14. Too few or too many labels are refused without a crash. That's the only way for these calls to fail.
 
 ## Other rules
 - A contour with no points, or with one, is accepted and counts as a contour.
@@ -29,3 +35,4 @@ Of both:
 - `follow_recipe` accepts only a start of 0 for an empty contour.
 - `follow_recipe` accepts any offset for a glyph with no points, since none can go out of range.
 - If a recipe has several faults, the wrong number of sources is reported first, and otherwise the first source that has a fault.
+- An empty list of labels doesn't mean "no labels". It's refused as too few, unless there are no glyphs either.
