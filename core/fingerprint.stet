@@ -1,9 +1,10 @@
-// Keyed hashes of canonical forms.
+// Keyed hashes of canonical forms, and of their labels.
 
 import siphash { siphash13, siphash_with_prefix_spec }
 import ./order { Point }
 
 const point_size = 9
+const number_size = 8
 
 // A secret that fingerprints depend on. It can only be drawn at random, since a font could be
 // crafted against a key that's fixed or known.
@@ -31,6 +32,11 @@ pub fn of_glyph(key: RunKey, form: [List<Point>]) -> u64 {
   hash
 }
 
+// The label has to count, or glyphs with one outline and many labels would share a bucket.
+pub fn of_labeled(key: RunKey, form: [List<Point>], label: [Int]) -> u64 {
+  siphash13(key.bytes, of_glyph(key, form), encode_label(label))
+}
+
 // No part of a point may be left out, or glyphs that differ only there would share a bucket.
 fn encode(points: [Point]) -> List<u8> {
   claim result.size == points.size * point_size
@@ -45,6 +51,12 @@ fn encode(points: [Point]) -> List<u8> {
   }
 
   proof only_one_encoding(bytes, points)
+  bytes
+}
+
+fn encode_label(label: [Int]) -> List<u8> {
+  var bytes = List.filled(label.size * number_size, u8(0))
+  for at, number in label { bytes.store_le64(at * number_size, u64.wrap(number)) }
   bytes
 }
 

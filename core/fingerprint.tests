@@ -11,6 +11,7 @@ test "every byte of the key affects a fingerprint" {
   other.bytes[each(0..16)] = 1
   expect of_contour(other, [on(1, 2)]) != of_contour(zero, [on(1, 2)])
   expect of_glyph(other, [[on(1, 2)]]) != of_glyph(zero, [[on(1, 2)]])
+  expect of_labeled(other, [], [651]) != of_labeled(zero, [], [651])
 }
 
 test "a key is 16 fresh random bytes" {
@@ -30,4 +31,21 @@ test "glyphs that are crafted to be alike don't share a fingerprint" {
 
   key = new_key()
   expect Set.of(glyphs.map(glyph => of_glyph(key, glyph))).size == glyphs.size
+}
+
+test "a label is hashed as all eight bytes of each number" {
+  expect encode_label([0x0102_0304_0506_0708, -2])
+    == [8, 7, 6, 5, 4, 3, 2, 1, 0xfe, 0xff, 0xff, 0xff, 0xff, 0xff, 0xff, 0xff]
+}
+
+test "labels that are crafted to be alike don't share a fingerprint, on any glyph" {
+  // These differ in their length, in their order or in one bit.
+  var labels: List<List<Int>> = [[1, 2], [2, 1], [Int.min_value()]]
+  for size in 0..20 { labels.push(List.filled(size, 0)) }
+  for bit in 0..63 { labels.push([1 << bit]) }
+
+  key = new_key()
+  glyphs = small_glyphs(1)
+  hashes = glyphs.flat_map(glyph => labels.map(label => of_labeled(key, glyph, label)))
+  expect Set.of(hashes).size == glyphs.size * labels.size
 }
