@@ -10,6 +10,7 @@ import ./core/contour
 import ./core/copies
 import ./core/fingerprint
 import ./core/grouping
+import ./core/labeling
 import ./core/order
 import ./core/outline
 import ./core/pose
@@ -22,6 +23,13 @@ pub type Point = order.Point
 pub type Contour = List<Point>
 
 pub type Glyph = List<Contour>
+
+// Whatever else has to agree for two glyphs to share a group, such as an advance width. The numbers
+// have no meaning here, and are never turned or moved.
+pub type Label = labeling.Label
+
+// There wasn't one label for each glyph. Has the counts `glyphs: Int` and `labels: Int`.
+pub type WrongLabelCount = labeling.WrongLabelCount
 
 // The secret that fingerprints depend on.
 pub type RunKey = fingerprint.RunKey
@@ -58,7 +66,7 @@ pub type Misfit = recipe.Misfit
 // the result. Store the first glyph of each group as you passed it, and point the rest at that one.
 pub fn group_glyphs(glyphs: [Glyph]) -> Grouping uses Random.bytes {
   claim grouping.is_partition(result, glyphs.size)
-  claim grouping.matches_outlines(result, glyphs)
+  claim grouping.matches_outlines(result, glyphs, none)
 
   // A font can't crowd a bucket: two forms are only compared if the whole of each has the same
   // fingerprint, under a key that's made of the random bytes that this call drew.
@@ -66,11 +74,33 @@ pub fn group_glyphs(glyphs: [Glyph]) -> Grouping uses Random.bytes {
     last Random.bytes returned drawn
       and last new_run_key returned key
       and fingerprint.is_made_of(key, drawn)
-      and fingerprint.of_glyph(key, a) == fingerprint.of_glyph(key, b)
+      and fingerprint.of_glyph(key, a.contours) == fingerprint.of_glyph(key, b.contours)
   }
 
   key = new_run_key()
-  grouping.group(glyphs, form => fingerprint.of_glyph(key, form))
+  grouping.group(glyphs, none, form => fingerprint.of_glyph(key, form.contours))
+}
+
+// Is like `group_glyphs`, but glyphs only share a group if their labels have the same numbers in
+// the same order. `labels[i]` is the label of `glyphs[i]`.
+pub fn group_labeled_glyphs(glyphs: [Glyph], labels: [Label]) -> Grouping fails WrongLabelCount
+    uses Random.bytes {
+  claim succeeds == (labels.size == glyphs.size)
+  claim if succeeds { grouping.is_partition(result, glyphs.size) }
+  claim if succeeds { grouping.matches_outlines(result, glyphs, labels) }
+
+  // The fingerprint covers the label too, so a font can't crowd a bucket with labels either.
+  claim before grouping.is_same_form(a, b) {
+    last Random.bytes returned drawn
+      and last new_run_key returned key
+      and fingerprint.is_made_of(key, drawn)
+      and fingerprint.of_labeled(key, a.contours, a.label)
+        == fingerprint.of_labeled(key, b.contours, b.label)
+  }
+
+  labeling.check_count(labels, glyphs.size)
+  key = new_run_key()
+  grouping.group(glyphs, labels, form => fingerprint.of_labeled(key, form.contours, form.label))
 }
 
 // Groups the glyphs that are copies of each other at this level, and gives each one the recipe that
@@ -89,11 +119,11 @@ pub fn find_copies(glyphs: [Glyph], level: Level) -> Copies uses Random.bytes {
     last Random.bytes returned drawn
       and last new_run_key returned key
       and fingerprint.is_made_of(key, drawn)
-      and fingerprint.of_glyph(key, a) == fingerprint.of_glyph(key, b)
+      and fingerprint.of_glyph(key, a.contours) == fingerprint.of_glyph(key, b.contours)
   }
 
   key = new_run_key()
-  copies.find(glyphs, level, form => fingerprint.of_glyph(key, form))
+  copies.find(glyphs, level, form => fingerprint.of_glyph(key, form.contours))
 }
 
 // Returns the glyph that the recipe makes from this one. Point k of each contour is point start + k

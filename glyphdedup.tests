@@ -1,6 +1,6 @@
 import random
 import ./core/model { plain_groups, spellings }
-import ./core/samples { off, on, recipe_of, restarted, scrambled }
+import ./core/samples { off, on, recipe_of, restarted, scrambled, similar_labels }
 
 test "all the spellings of a contour have one fingerprint" (points: Contour) {
   key = new_run_key()
@@ -97,6 +97,9 @@ test "a font is grouped as the model groups it" (
   expect grouping.groups == plain_groups(glyphs)
   expect grouping.group_of.size == glyphs.size
   for glyph, number in grouping.group_of { expect grouping.groups[number].has(glyph) }
+
+  labels = similar_labels(glyphs.size, edit rng)
+  expect group_labeled_glyphs(glyphs, labels).groups == plain_groups(glyphs, labels)
 }
 
 test "each call draws a key of its own" {
@@ -228,4 +231,61 @@ test "glyphs with one point or none have recipes too" {
 test "a font with no glyphs has no copies" {
   expect find_copies([], each(Level.all))
     == Copies { grouping: Grouping { groups: [], group_of: [] }, recipes: [] }
+}
+
+test "spaces of different widths are kept apart" {
+  font: List<Glyph> = [[], [], [], []]
+  labels: List<Label> = [[651], [1024], [651], [2048]]
+  expected = Grouping { groups: [[0, 2], [1], [3]], group_of: [0, 1, 0, 2] }
+  expect group_labeled_glyphs(font, labels) == expected
+  expect group_glyphs(font).groups == [[0, 1, 2, 3]]
+}
+
+test "both the outline and the label have to agree" {
+  font: List<Glyph> = [
+    [[on(0, 0), on(40, 0), on(0, 30)]],
+    [[on(0, 0), on(40, 0), on(0, 30)]],
+    [[on(0, 30), on(40, 0), on(0, 0)]],
+    [[on(0, 0), on(40, 0), on(0, 31)]],
+    [[on(40, 0), on(0, 30), on(0, 0)]],
+  ]
+
+  labels: List<Label> = [[500], [600], [600], [500], [500]]
+  expect group_labeled_glyphs(font, labels).groups == [[0, 4], [1, 2], [3]]
+}
+
+test "labels are equal when they have the same numbers in the same order" {
+  font: List<Glyph> = List.filled(7, [[on(3, 4)]])
+  labels: List<Label> = [[], [0], [0, 0], [1, 2], [2, 1], [1, 2], [4294967296]]
+  expected: List<List<Int>> = [[0], [1], [2], [3, 5], [4], [6]]
+  expect group_labeled_glyphs(font, labels).groups == expected
+}
+
+test "one label for all leaves a ring and its solid as they were" {
+  font: List<Glyph> = [
+    [square(0, 90), [on(30, 60), on(60, 60), on(60, 30), on(30, 30)]],
+    [square(0, 90), [on(30, 30), on(60, 30), on(60, 60), on(30, 60)]],
+    [[on(30, 60), on(60, 60), on(60, 30), on(30, 30)], square(0, 90).reversed()],
+  ]
+
+  labels: List<Label> = List.filled(3, [90, -5])
+  expect group_labeled_glyphs(font, labels).groups == [[0, 1, 2]]
+}
+
+test "no glyphs and no labels give nothing" {
+  nothing = Grouping { groups: [], group_of: [] }
+  expect group_labeled_glyphs([], []) == nothing
+}
+
+test "too few or too many labels are refused" {
+  (glyph_count, label_count) = each((2, 1), (2, 3), (2, 0), (0, 1))
+  font = List.filled(glyph_count, Glyph())
+  labels: List<Label> = List.filled(label_count, [500])
+  refusal = WrongLabelCount { glyphs: glyph_count, labels: label_count }
+  expect group_labeled_glyphs(font, labels) fails refusal
+}
+
+test "each call with labels draws a key of its own" {
+  for _ in 0..2 { _ = group_labeled_glyphs([[]], [[651]]) }
+  expect Random.bytes.calls.size == 2
 }

@@ -1,6 +1,6 @@
 // Groups the glyphs that are copies of each other, and gives each one a recipe.
 
-import ./grouping { Grouping, group_by_form, is_partition }
+import ./grouping { Form, Grouping, group_by_form, is_partition }
 import ./matching { least_form_decides_copy, recipe_between }
 import ./outline { Contours }
 import ./pose {
@@ -15,13 +15,13 @@ pub data Copies {
   recipes: List<Recipe>,
 }
 
-pub fn find(glyphs: [Contours], level: Level, fingerprint_of: pure fn(Contours) -> u64) -> Copies {
+pub fn find(glyphs: [Contours], level: Level, fingerprint_of: pure fn(Form) -> u64) -> Copies {
   claim is_partition(result.grouping, glyphs.size)
   claim matches_copies(result.grouping, glyphs, level)
   claim rebuilds_all(result, glyphs, level)
   claim before grouping.is_same_form(a, b) { fingerprint_of(a) == fingerprint_of(b) }
 
-  found = group_by_form(glyphs, glyph => least_form(glyph, level), fingerprint_of)
+  found = group_by_form(glyphs, none, glyph => least_form(glyph, level), fingerprint_of)
 
   prove every a in 0..glyphs.size {
     every b in 0..glyphs.size {

@@ -19,7 +19,7 @@ test "colliding fingerprints change no group and no recipe" {
   bucket_count = each(1, 3)
   var rng = random.new(1)
   glyphs = font_of(List.filled_by(60, _ => symmetric_glyph(edit rng)), edit rng)
-  copies = find(glyphs, level, form => u64(form.sum(points => points.size) % bucket_count))
+  copies = find(glyphs, level, form => u64(form.contours.sum(points => points.size) % bucket_count))
   expect copies == plain_copies(glyphs, level)
 }
 
@@ -30,7 +30,7 @@ test "a font gets the model's answer, and each recipe gives back its glyph" (
 ) {
   var rng = random.new(seed)
   glyphs = font_of(outlines, edit rng)
-  copies = find(glyphs, level, form => u64(form.size))
+  copies = find(glyphs, level, form => u64(form.contours.size))
   expect copies == plain_copies(glyphs, level)
   for members in copies.grouping.groups {
     for index in members {

@@ -1,5 +1,6 @@
 // Sorts glyphs into groups, with a hash table of the canonical forms that have been seen.
 
+import ./labeling { Label, has_count, label_at, same_label }
 import ./outline { Contours, form_decides_outline, same_outline }
 
 // A glyph is named by its position in the input, and a group by its position in `groups`.
@@ -10,17 +11,26 @@ pub data Grouping {
   group_of: List<Int>,
 }
 
-// Groups the glyphs that have the same outline.
-pub fn group(glyphs: [Contours], fingerprint_of: pure fn(Contours) -> u64) -> Grouping {
+// What the glyphs of one group have in common.
+pub data Form { contours: Contours, label: Label }
+
+// Groups the glyphs that have the same outline and the same label.
+pub fn group(
+  glyphs: [Contours],
+  labels: [Label]?,
+  fingerprint_of: pure fn(Form) -> u64,
+) -> Grouping {
+  proved require has_count(labels, glyphs.size)
   claim is_partition(result, glyphs.size)
-  claim matches_outlines(result, glyphs)
+  claim matches_outlines(result, glyphs, labels)
   claim before is_same_form(a, b) { fingerprint_of(a) == fingerprint_of(b) }
 
-  grouping = group_by_form(glyphs, glyph => outline.canonicalize(glyph), fingerprint_of)
+  grouping = group_by_form(glyphs, labels, glyph => outline.canonicalize(glyph), fingerprint_of)
 
   prove every a in 0..glyphs.size {
     every b in 0..glyphs.size {
-      (grouping.group_of[a] == grouping.group_of[b]) == same_outline(glyphs[a], glyphs[b])
+      (grouping.group_of[a] == grouping.group_of[b])
+        == (same_outline(glyphs[a], glyphs[b]) and same_label(labels, a, b))
     }
   } by {
     form_decides_outline(
@@ -37,24 +47,31 @@ pub fn group(glyphs: [Contours], fingerprint_of: pure fn(Contours) -> u64) -> Gr
 // The fingerprint only decides which forms are compared, so a poor one costs time and nothing else.
 pub fn group_by_form(
   glyphs: [Contours],
+  labels: [Label]?,
   form_of: pure fn(Contours) -> Contours,
-  fingerprint_of: pure fn(Contours) -> u64,
+  fingerprint_of: pure fn(Form) -> u64,
 ) -> Grouping {
+  proved require has_count(labels, glyphs.size)
   claim is_partition(result, glyphs.size)
   claim every a in 0..glyphs.size {
     every b in 0..glyphs.size {
-      (result.group_of[a] == result.group_of[b]) == (form_of(glyphs[a]) == form_of(glyphs[b]))
+      (result.group_of[a] == result.group_of[b])
+        == (form_of(glyphs[a]) == form_of(glyphs[b]) and same_label(labels, a, b))
     }
   }
 
   claim before is_same_form(a, b) { fingerprint_of(a) == fingerprint_of(b) }
 
   var grouping = Grouping { groups: [], group_of: [] }
-  var forms = List<Contours>()         // One for each group.
+  var forms = List<Form>()             // One for each group.
   var buckets = Map<u64, List<Int>>()  // The groups that have each fingerprint.
   for index, glyph in glyphs {
     invariant is_partition(grouping, index) and forms.size == grouping.groups.size
-    invariant every done in 0..index { forms[grouping.group_of[done]] == form_of(glyphs[done]) }
+    invariant every done in 0..index {
+      forms[grouping.group_of[done]].contours == form_of(glyphs[done])
+        and forms[grouping.group_of[done]].label == label_at(labels, done)
+    }
+
     invariant forms.all_distinct(form => form)
     invariant every fingerprint, listed in buckets {
       every number in listed {
@@ -66,7 +83,7 @@ pub fn group_by_form(
       buckets.get(fingerprint_of(form)) is some(listed) and listed.has(number)
     }
 
-    form = form_of(glyph)
+    form = Form { contours: form_of(glyph), label: label_at(labels, index) }
     edit bucket = buckets.get_or_insert(fingerprint_of(form), [])
     if bucket.first_where(number => is_same_form(forms[number], form)) is some(number) {
       grouping.add(number)
@@ -81,7 +98,7 @@ pub fn group_by_form(
 }
 
 // Comparisons are what a crowded bucket costs. Make them all here, where claims can see them.
-fn is_same_form(a: Contours, b: Contours) -> Bool { a == b }
+fn is_same_form(a: Form, b: Form) -> Bool { a == b }
 
 // Puts the next glyph in a group, which is a new one if `number` is just past the last.
 fn Grouping.add(edit self, number: Int) {
@@ -112,11 +129,12 @@ pub spec fn is_partition(grouping: Grouping, count: Int) -> Bool {
     and groups.strictly_sorted((a, b) => (a.first() else 0) < (b.first() else 0))
 }
 
-// Two glyphs share a group exactly when they have the same outline.
-pub spec fn matches_outlines(grouping: Grouping, glyphs: [Contours]) -> Bool {
+// Two glyphs share a group exactly when they have the same outline and the same label.
+pub spec fn matches_outlines(grouping: Grouping, glyphs: [Contours], labels: [Label]?) -> Bool {
   grouping.group_of.size == glyphs.size and every a in 0..glyphs.size {
     every b in 0..glyphs.size {
-      (grouping.group_of[a] == grouping.group_of[b]) == same_outline(glyphs[a], glyphs[b])
+      (grouping.group_of[a] == grouping.group_of[b])
+        == (same_outline(glyphs[a], glyphs[b]) and same_label(labels, a, b))
     }
   }
 }

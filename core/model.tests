@@ -26,15 +26,21 @@ pub fn is_same_outline(a: [List<Point>], b: [List<Point>]) -> Bool {
   unpaired.is_empty()
 }
 
+// Two labels are equal when they have the same numbers in the same order.
+pub fn labels_agree(labels: [List<Int>]?, a: Int, b: Int) -> Bool {
+  given = labels else return true
+  given[a].size == given[b].size and every at, number in given[a] { number == given[b][at] }
+}
+
 // Compares each glyph with the first of every group so far.
-pub fn plain_groups(glyphs: [List<List<Point>>]) -> List<List<Int>> {
+pub fn plain_groups(glyphs: [List<List<Point>>], labels: [List<Int>]? = none) -> List<List<Int>> {
   var groups = List<List<Int>>()
   for index, glyph in glyphs {
-    if groups.find_where(members => is_same_outline(glyphs[members[0]], glyph)) is some(at) {
-      groups[at].push(index)
-    } else {
-      groups.push([index])
-    }
+    found = groups.find_where(members => {
+      labels_agree(labels, members[0], index) and is_same_outline(glyphs[members[0]], glyph)
+    })
+
+    if found is some(at) { groups[at].push(index) } else { groups.push([index]) }
   }
 
   groups

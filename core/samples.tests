@@ -49,6 +49,12 @@ pub fn small_glyphs(max_size: Size) -> List<List<List<Point>>> {
   glyphs
 }
 
+// Labels drawn from a few that are easily confused, so that many are equal and many nearly are.
+pub fn similar_labels(count: Size, edit rng: random.Rng) -> List<List<Int>> {
+  choices: List<List<Int>> = [[], [0], [Int.min_value()], [0, -1], [-1, 0]]
+  List.filled_by(count, _ => choices[rng.below(choices.size)])
+}
+
 // Each source is a contour and a start.
 pub fn recipe_of(
   turn: Turn,
