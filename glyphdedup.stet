@@ -111,7 +111,7 @@ pub fn group_labeled_glyphs(glyphs: [Glyph], labels: [Label]) -> Grouping fails 
 // contour in order takes the lowest unused source that fits, and the lowest start.
 pub fn find_copies(glyphs: [Glyph], level: Level) -> Copies uses Random.bytes {
   claim grouping.is_partition(result.grouping, glyphs.size)
-  claim copies.matches_copies(result.grouping, glyphs, level)
+  claim copies.matches_copies(result.grouping, glyphs, none, level)
   claim copies.rebuilds_all(result, glyphs, level)
 
   // As in `group_glyphs`, a font can't crowd a bucket.
@@ -123,7 +123,33 @@ pub fn find_copies(glyphs: [Glyph], level: Level) -> Copies uses Random.bytes {
   }
 
   key = new_run_key()
-  copies.find(glyphs, level, form => fingerprint.of_glyph(key, form.contours))
+  copies.find(glyphs, none, level, form => fingerprint.of_glyph(key, form.contours))
+}
+
+// Is like `find_copies`, but glyphs only share a group if their labels are equal, as in
+// `group_labeled_glyphs`. Each recipe starts from the first glyph of its own group.
+pub fn find_labeled_copies(glyphs: [Glyph], labels: [Label], level: Level) -> Copies
+    fails WrongLabelCount uses Random.bytes {
+  claim succeeds == (labels.size == glyphs.size)
+  claim if succeeds { grouping.is_partition(result.grouping, glyphs.size) }
+  claim if succeeds {
+    copies.matches_copies(result.grouping, glyphs, labels, level)
+  }
+
+  claim if succeeds { copies.rebuilds_all(result, glyphs, level) }
+
+  // As in `group_labeled_glyphs`, a font can't crowd a bucket.
+  claim before grouping.is_same_form(a, b) {
+    last Random.bytes returned drawn
+      and last new_run_key returned key
+      and fingerprint.is_made_of(key, drawn)
+      and fingerprint.of_labeled(key, a.contours, a.label)
+        == fingerprint.of_labeled(key, b.contours, b.label)
+  }
+
+  labeling.check_count(labels, glyphs.size)
+  key = new_run_key()
+  copies.find(glyphs, labels, level, form => fingerprint.of_labeled(key, form.contours, form.label))
 }
 
 // Returns the glyph that the recipe makes from this one. Point k of each contour is point start + k

@@ -1,6 +1,8 @@
 import random
 import ./core/model { plain_groups, spellings }
-import ./core/samples { off, on, recipe_of, restarted, scrambled, similar_labels }
+import ./core/samples {
+  off, on, random_copy, recipe_of, restarted, scrambled, similar_labels, symmetric_glyph,
+}
 
 test "all the spellings of a contour have one fingerprint" (points: Contour) {
   key = new_run_key()
@@ -115,8 +117,13 @@ test "each search for copies draws a key of its own" {
 }
 
 // Finds copies, and checks what's expected of every answer.
-fn checked_copies(glyphs: [Glyph], level: Level) -> Copies {
-  found = find_copies(glyphs, level)
+fn checked_copies(glyphs: [Glyph], level: Level, labels: [Label]? = none) -> Copies {
+  found = if labels is some(given) {
+    find_labeled_copies(glyphs, given, level)
+  } else {
+    find_copies(glyphs, level)
+  }
+
   expect found.recipes.size == glyphs.size and found.grouping.group_of.size == glyphs.size
   for number, members in found.grouping.groups {
     kept = glyphs[members[0]]
@@ -239,6 +246,10 @@ test "spaces of different widths are kept apart" {
   expected = Grouping { groups: [[0, 2], [1], [3]], group_of: [0, 1, 0, 2] }
   expect group_labeled_glyphs(font, labels) == expected
   expect group_glyphs(font).groups == [[0, 1, 2, 3]]
+
+  level = each(Level.all)
+  expect checked_copies(font, level, labels).grouping == expected
+  expect checked_copies(font, level).grouping.groups == [[0, 1, 2, 3]]
 }
 
 test "both the outline and the label have to agree" {
@@ -252,6 +263,29 @@ test "both the outline and the label have to agree" {
 
   labels: List<Label> = [[500], [600], [600], [500], [500]]
   expect group_labeled_glyphs(font, labels).groups == [[0, 4], [1, 2], [3]]
+
+  found = checked_copies(font, :in_place, labels)
+  expect found.grouping.groups == [[0, 4], [1, 2], [3]]
+  expect found.recipes[2] == recipe_of(0, (0, 0), :backward, [(0, 2)])
+  expect found.recipes[4] == recipe_of(0, (0, 0), :forward, [(0, 1)])
+}
+
+test "a recipe starts from the kept glyph that has its own label" {
+  font: List<Glyph> = [
+    [[on(0, 0), on(40, 0), on(0, 30)]],
+    [[on(140, 5), on(100, 35), on(100, 5)]],
+    [[on(50, 0), on(50, 30), on(10, 0)]],
+    [[on(0, 0), on(0, 40), on(-30, 0)]],
+  ]
+
+  labels: List<Label> = [[500], [600], [500], [600]]
+  expect checked_copies(font, :moved, labels).grouping.groups == [[0], [1], [2], [3]]
+
+  found = checked_copies(font, :turned, labels)
+  expect found.grouping.groups == [[0, 2], [1, 3]]
+  expect found.recipes[1] == recipe_of(0, (0, 0), :forward, [(0, 0)])
+  expect found.recipes[2] == recipe_of(1, (50, 0), :backward, [(0, 0)])
+  expect found.recipes[3] == recipe_of(5, (5, -100), :forward, [(0, 2)])
 }
 
 test "labels are equal when they have the same numbers in the same order" {
@@ -259,6 +293,7 @@ test "labels are equal when they have the same numbers in the same order" {
   labels: List<Label> = [[], [0], [0, 0], [1, 2], [2, 1], [1, 2], [4294967296]]
   expected: List<List<Int>> = [[0], [1], [2], [3, 5], [4], [6]]
   expect group_labeled_glyphs(font, labels).groups == expected
+  expect checked_copies(font, each(Level.all), labels).grouping.groups == expected
 }
 
 test "one label for all leaves a ring and its solid as they were" {
@@ -270,11 +305,25 @@ test "one label for all leaves a ring and its solid as they were" {
 
   labels: List<Label> = List.filled(3, [90, -5])
   expect group_labeled_glyphs(font, labels).groups == [[0, 1, 2]]
+
+  found = checked_copies(font, each(Level.all), labels)
+  expect found.grouping.groups == [[0], [1, 2]]
+  expect found.recipes[2] == recipe_of(0, (0, 0), :backward, [(1, 3), (0, 3)])
+}
+
+test "one label for all changes no group and no recipe" (label: Label, level: Level, seed: u32) {
+  var rng = random.new(seed)
+  outlines = List.filled_by(3, _ => symmetric_glyph(edit rng))
+  font = List.filled_by(12, _ => random_copy(outlines[rng.below(3)], level, edit rng))
+  labels = List.filled(font.size, label)
+  expect group_labeled_glyphs(font, labels) == group_glyphs(font)
+  expect find_labeled_copies(font, labels, level) == find_copies(font, level)
 }
 
 test "no glyphs and no labels give nothing" {
   nothing = Grouping { groups: [], group_of: [] }
   expect group_labeled_glyphs([], []) == nothing
+  expect find_labeled_copies([], [], each(Level.all)) == Copies { grouping: nothing, recipes: [] }
 }
 
 test "too few or too many labels are refused" {
@@ -283,9 +332,11 @@ test "too few or too many labels are refused" {
   labels: List<Label> = List.filled(label_count, [500])
   refusal = WrongLabelCount { glyphs: glyph_count, labels: label_count }
   expect group_labeled_glyphs(font, labels) fails refusal
+  expect find_labeled_copies(font, labels, each(Level.all)) fails refusal
 }
 
 test "each call with labels draws a key of its own" {
   for _ in 0..2 { _ = group_labeled_glyphs([[]], [[651]]) }
-  expect Random.bytes.calls.size == 2
+  for _ in 0..2 { _ = find_labeled_copies([[]], [[651]], :moved) }
+  expect Random.bytes.calls.size == 4
 }

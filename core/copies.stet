@@ -1,6 +1,7 @@
 // Groups the glyphs that are copies of each other, and gives each one a recipe.
 
 import ./grouping { Form, Grouping, group_by_form, is_partition }
+import ./labeling { Label, has_count, same_label }
 import ./matching { least_form_decides_copy, recipe_between }
 import ./outline { Contours }
 import ./pose {
@@ -15,17 +16,24 @@ pub data Copies {
   recipes: List<Recipe>,
 }
 
-pub fn find(glyphs: [Contours], level: Level, fingerprint_of: pure fn(Form) -> u64) -> Copies {
+pub fn find(
+  glyphs: [Contours],
+  labels: [Label]?,
+  level: Level,
+  fingerprint_of: pure fn(Form) -> u64,
+) -> Copies {
+  proved require has_count(labels, glyphs.size)
   claim is_partition(result.grouping, glyphs.size)
-  claim matches_copies(result.grouping, glyphs, level)
+  claim matches_copies(result.grouping, glyphs, labels, level)
   claim rebuilds_all(result, glyphs, level)
   claim before grouping.is_same_form(a, b) { fingerprint_of(a) == fingerprint_of(b) }
 
-  found = group_by_form(glyphs, none, glyph => least_form(glyph, level), fingerprint_of)
+  found = group_by_form(glyphs, labels, glyph => least_form(glyph, level), fingerprint_of)
 
   prove every a in 0..glyphs.size {
     every b in 0..glyphs.size {
-      (found.group_of[a] == found.group_of[b]) == is_copy(glyphs[a], glyphs[b], level)
+      (found.group_of[a] == found.group_of[b])
+        == (is_copy(glyphs[a], glyphs[b], level) and same_label(labels, a, b))
     }
   } by {
     least_form_decides_copy(glyphs[a], glyphs[b], level)
@@ -61,11 +69,17 @@ fn unchanged(glyph: Contours) -> Recipe {
 
 // The rest of this file is only for the proofs.
 
-// Two glyphs share a group exactly when one is a copy of the other.
-pub spec fn matches_copies(found: Grouping, glyphs: [Contours], level: Level) -> Bool {
+// Two glyphs share a group exactly when one is a copy of the other and they have the same label.
+pub spec fn matches_copies(
+  found: Grouping,
+  glyphs: [Contours],
+  labels: [Label]?,
+  level: Level,
+) -> Bool {
   found.group_of.size == glyphs.size and every a in 0..glyphs.size {
     every b in 0..glyphs.size {
-      (found.group_of[a] == found.group_of[b]) == is_copy(glyphs[a], glyphs[b], level)
+      (found.group_of[a] == found.group_of[b])
+        == (is_copy(glyphs[a], glyphs[b], level) and same_label(labels, a, b))
     }
   }
 }

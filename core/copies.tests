@@ -1,7 +1,7 @@
 import random
 import ./copy_model { plain_copies }
 import ./recipe { follow }
-import ./samples { random_copy, symmetric_glyph }
+import ./samples { random_copy, similar_labels, symmetric_glyph }
 
 // Has some copies of each outline at every level, so that a lower level has near misses.
 fn font_of(outlines: [Contours], edit rng: random.Rng) -> List<Contours> {
@@ -19,8 +19,19 @@ test "colliding fingerprints change no group and no recipe" {
   bucket_count = each(1, 3)
   var rng = random.new(1)
   glyphs = font_of(List.filled_by(60, _ => symmetric_glyph(edit rng)), edit rng)
-  copies = find(glyphs, level, form => u64(form.contours.sum(points => points.size) % bucket_count))
+  copies =
+    find(glyphs, none, level, form => u64(form.contours.sum(points => points.size) % bucket_count))
   expect copies == plain_copies(glyphs, level)
+}
+
+test "a labeled font gets the model's answer, even if every fingerprint collides" (
+  level: Level,
+  seed: u32,
+) {
+  var rng = random.new(seed)
+  glyphs = font_of(List.filled_by(4, _ => symmetric_glyph(edit rng)), edit rng)
+  labels = similar_labels(glyphs.size, edit rng)
+  expect find(glyphs, labels, level, _ => 0) == plain_copies(glyphs, level, labels)
 }
 
 test "a font gets the model's answer, and each recipe gives back its glyph" (
@@ -30,7 +41,7 @@ test "a font gets the model's answer, and each recipe gives back its glyph" (
 ) {
   var rng = random.new(seed)
   glyphs = font_of(outlines, edit rng)
-  copies = find(glyphs, level, form => u64(form.contours.size))
+  copies = find(glyphs, none, level, form => u64(form.contours.size))
   expect copies == plain_copies(glyphs, level)
   for members in copies.grouping.groups {
     for index in members {

@@ -3,15 +3,24 @@
 
 import ./copies { Copies }
 import ./grouping { Grouping }
+import ./model { labels_agree }
 import ./order { Point }
 import ./pose { Level }
 import ./recipe { Direction, Recipe, Source }
 
 // Tries to make each glyph from the first of every group so far, and then from itself.
-pub fn plain_copies(glyphs: [List<List<Point>>], level: Level) -> Copies {
+pub fn plain_copies(
+  glyphs: [List<List<Point>>],
+  level: Level,
+  labels: [List<Int>]? = none,
+) -> Copies {
   var groups = List<List<Int>>(), group_of = List<Int>(), recipes = List<Recipe>()
   for index, glyph in glyphs {
-    found = groups.find_where(members => plain_recipe(glyphs[members[0]], glyph, level) is not none)
+    found = groups.find_where(members => {
+      labels_agree(labels, members[0], index)
+        and plain_recipe(glyphs[members[0]], glyph, level) is not none
+    })
+
     number = found else groups.size
     if found is none { groups.push([]) }
     groups[number].push(index)
