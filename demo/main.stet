@@ -1,7 +1,7 @@
 // A program that uses the package. It works out which outlines a small font has to store, and
-// which glyphs it can rebuild from others.
+// which glyphs it can rebuild from others. Last, it keeps spaces apart by their widths.
 
-import glyphdedup { Contour, Glyph, Point, Recipe }
+import glyphdedup { Contour, Glyph, Label, Point, Recipe }
 
 data NotRebuilt { name: Text }
 
@@ -12,6 +12,7 @@ fn polygon(corners: [(i32, i32)]) -> Contour {
 fn main() {
   group_letters()
   rebuild_signs()
+  group_spaces()
 }
 
 fn group_letters() {
@@ -60,6 +61,25 @@ fn rebuild_signs() {
   }
 
   Console.print("{font.size} glyphs need {copies.grouping.groups.size} outlines")
+}
+
+fn group_spaces() {
+  // None of these has a contour, so only their advance widths keep them apart.
+  font: List<(Text, Int)> = [
+    ("Zero width space", 0),
+    ("Space", 651),
+    ("En space", 1024),
+    ("No-break space", 651),
+  ]
+  glyphs = List.filled(font.size, Glyph())
+  labels: List<Label> = font.map(((_, width)) => [width])
+
+  grouping = glyphdedup.group_labeled_glyphs(glyphs, labels)
+
+  for index, (name, _) in font {
+    kept = grouping.groups[grouping.group_of[index]][0]
+    Console.print(if kept == index { "{name}: stored" } else { "{name}: points at {font[kept].0}" })
+  }
 }
 
 fn describe(recipe: Recipe) -> Text {

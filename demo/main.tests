@@ -17,5 +17,9 @@ test "the demo stores each outline once, and rebuilds the copies" {
     "Right floor: Left floor, turn 1, offset (4, 0), backward, 0@0",
     "Reversed not: Left floor, turn 6, offset (0, 4), forward, 0@0",
     "5 glyphs need 2 outlines",
+    "Zero width space: stored",
+    "Space: stored",
+    "En space: stored",
+    "No-break space: points at Space",
   ]
 }
