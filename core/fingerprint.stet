@@ -34,6 +34,8 @@ pub fn of_glyph(key: RunKey, form: [List<Point>]) -> u64 {
 
 // The label has to count, or glyphs with one outline and many labels would share a bucket.
 pub fn of_labeled(key: RunKey, form: [List<Point>], label: [Int]) -> u64 {
+  claim result == labeled_hash(key, form, label)
+
   siphash13(key.bytes, of_glyph(key, form), encode_label(label))
 }
 
@@ -55,8 +57,11 @@ fn encode(points: [Point]) -> List<u8> {
 }
 
 fn encode_label(label: [Int]) -> List<u8> {
+  claim result == encoded_label(label)
+
   var bytes = List.filled(label.size * number_size, u8(0))
   for at, number in label { bytes.store_le64(at * number_size, u64.wrap(number)) }
+  proof only_one_label_encoding(bytes, label)
   bytes
 }
 
@@ -148,4 +153,61 @@ proof fn only_one_encoding(bytes: [u8], points: [Point]) {
 
 pub proof fn different_contours_hash_different_bytes(a: [Point], b: [Point]) {
   claim if encode(a) == encode(b) { a == b }
+}
+
+// The plain version of `of_labeled`.
+pub spec fn labeled_hash(key: RunKey, form: [List<Point>], label: [Int]) -> u64 {
+  siphash_with_prefix_spec(key.bytes[..], glyph_hash(key, form), encoded_label(label), 1, 3)
+}
+
+// Whether the last step, which hashes the label, gives two different inputs the same output. Like
+// `step_output`, this names SipHash.
+pub spec fn label_steps_collide(
+  key: RunKey,
+  a: [List<Point>],
+  a_label: [Int],
+  b: [List<Point>],
+  b_label: [Int],
+) -> Bool {
+  (a_hash, b_hash) = (glyph_hash(key, a), glyph_hash(key, b))
+  (a_hash != b_hash or encoded_label(a_label) != encoded_label(b_label))
+    and siphash_with_prefix_spec(key.bytes[..], a_hash, encoded_label(a_label), 1, 3)
+      == siphash_with_prefix_spec(key.bytes[..], b_hash, encoded_label(b_label), 1, 3)
+}
+
+// No font can give two labeled forms one fingerprint by exploiting the way that they're fed to
+// SipHash.
+pub proof fn labeled_forms_collide_only_if_siphash_does(
+  key: RunKey,
+  a: [List<Point>],
+  a_label: [Int],
+  b: [List<Point>],
+  b_label: [Int],
+) {
+  require a != b or a_label != b_label
+  require of_labeled(key, a, a_label) == of_labeled(key, b, b_label)
+  claim label_steps_collide(key, a, a_label, b, b_label) or (a != b and siphash_collides(key, a, b))
+
+  if not label_steps_collide(key, a, a_label, b, b_label) {
+    prove a_label == b_label  // The same bytes can only come from the same label.
+    only_siphash_can_collide(key, a, b)
+  }
+}
+
+// The plain version of `encode_label`.
+spec fn encoded_label(label: [Int]) -> List<u8> {
+  claim holds_label(result, label)
+
+  last = label.last() else return []
+  encoded_label(label[..label.size - 1]) + u64.wrap(last).le_bytes()[..]
+}
+
+spec fn holds_label(bytes: [u8], label: [Int]) -> Bool {
+  bytes.size == label.size * number_size
+    and every at, number in label { bytes.load_le64(at * number_size) == u64.wrap(number) }
+}
+
+proof fn only_one_label_encoding(bytes: [u8], label: [Int]) {
+  require holds_label(bytes, label)
+  claim bytes == encoded_label(label)
 }

@@ -9,6 +9,8 @@ pub type Label = List<Int>
 pub data WrongLabelCount { glyphs: Int, labels: Int }
 
 pub fn check_count(labels: [Label], glyph_count: Size) fails WrongLabelCount {
+  claim succeeds == (labels.size == glyph_count)
+
   if labels.size != glyph_count {
     fail WrongLabelCount { glyphs: glyph_count, labels: labels.size }
   }
