@@ -113,6 +113,7 @@ pub fn find_copies(glyphs: [Glyph], level: Level) -> Copies uses Random.bytes {
   claim grouping.is_partition(result.grouping, glyphs.size)
   claim copies.matches_copies(result.grouping, glyphs, none, level)
   claim copies.rebuilds_all(result, glyphs, level)
+  claim copies.has_preferred_recipes(result, glyphs, level)
 
   // As in `group_glyphs`, a font can't crowd a bucket.
   claim before grouping.is_same_form(a, b) {
@@ -137,6 +138,7 @@ pub fn find_labeled_copies(glyphs: [Glyph], labels: [Label], level: Level) -> Co
   }
 
   claim if succeeds { copies.rebuilds_all(result, glyphs, level) }
+  claim if succeeds { copies.has_preferred_recipes(result, glyphs, level) }
 
   // As in `group_labeled_glyphs`, a font can't crowd a bucket.
   claim before grouping.is_same_form(a, b) {

@@ -3,10 +3,11 @@
 must be proved
 
 import ./glyphdedup {
-  Contour, Glyph, Level, Point, Recipe, RunKey, canonical_contour, canonical_glyph,
+  Contour, Glyph, Label, Level, Point, Recipe, RunKey, canonical_contour, canonical_glyph,
 }
 import ./core/contour { canonical_decides_loop, same_loop }
 import ./core/fingerprint { only_siphash_can_collide, siphash_collides }
+import ./core/grouping { only_one_grouping }
 import ./core/matching { least_form_decides_copy }
 import ./core/outline { form_decides_outline, same_outline }
 import ./core/pose { is_copy, least_form }
@@ -103,6 +104,66 @@ pub proof fn only_copies_share_a_bucket_unless_siphash_collides(
 
   least_form_decides_copy(a, b, level)
   only_siphash_can_collide(key, least_form(a, level), least_form(b, level))
+}
+
+// Two glyphs share a group exactly when their labels are equal and they'd share one without labels.
+pub fn labels_split_groups(glyphs: [Glyph], labels: [Label], a: Size, b: Size) -> Bool {
+  require labels.size == glyphs.size, a < glyphs.size, b < glyphs.size
+  claim succeeds and result
+
+  labeled = glyphdedup.group_labeled_glyphs(glyphs, labels).group_of
+  plain = glyphdedup.group_glyphs(glyphs).group_of
+  (labeled[a] == labeled[b]) == (labels[a] == labels[b] and plain[a] == plain[b])
+}
+
+pub fn labels_split_copies(
+  glyphs: [Glyph],
+  labels: [Label],
+  level: Level,
+  a: Size,
+  b: Size,
+) -> Bool {
+  require labels.size == glyphs.size, a < glyphs.size, b < glyphs.size
+  claim succeeds and result
+
+  labeled = glyphdedup.find_labeled_copies(glyphs, labels, level).grouping.group_of
+  plain = glyphdedup.find_copies(glyphs, level).grouping.group_of
+  (labeled[a] == labeled[b]) == (labels[a] == labels[b] and plain[a] == plain[b])
+}
+
+pub fn equal_labels_change_no_group(glyphs: [Glyph], label: Label) -> Bool {
+  claim succeeds and result
+
+  labeled = glyphdedup.group_labeled_glyphs(glyphs, List.filled(glyphs.size, label))
+  plain = glyphdedup.group_glyphs(glyphs)
+  proof only_one_grouping(labeled, plain, glyphs.size)
+  labeled == plain
+}
+
+pub fn equal_labels_change_no_copy_or_recipe(glyphs: [Glyph], label: Label, level: Level) -> Bool {
+  claim succeeds and result
+
+  labeled = glyphdedup.find_labeled_copies(glyphs, List.filled(glyphs.size, label), level)
+  plain = glyphdedup.find_copies(glyphs, level)
+  proof only_one_grouping(labeled.grouping, plain.grouping, glyphs.size)
+  labeled == plain
+}
+
+// Labels do no harm: pointing a glyph at the kept one changes neither its label nor any point.
+pub fn kept_glyph_gives_back_label_and_points(
+  glyphs: [Glyph],
+  labels: [Label],
+  level: Level,
+  index: Size,
+) -> Bool {
+  require labels.size == glyphs.size, index < glyphs.size
+  claim succeeds and result
+
+  copies = glyphdedup.find_labeled_copies(glyphs, labels, level)
+  kept = copies.grouping.groups[copies.grouping.group_of[index]][0]
+  proof following_gives_what_it_makes(copies.recipes[index], glyphs[kept], glyphs[index])
+  labels[kept] == labels[index]
+    and glyphdedup.follow_recipe(copies.recipes[index], glyphs[kept]) == glyphs[index]
 }
 
 // The rest check what `makes` means, without restating it. First, no contour is lost or resized.

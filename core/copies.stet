@@ -26,6 +26,7 @@ pub fn find(
   claim is_partition(result.grouping, glyphs.size)
   claim matches_copies(result.grouping, glyphs, labels, level)
   claim rebuilds_all(result, glyphs, level)
+  claim has_preferred_recipes(result, glyphs, level)
   claim before grouping.is_same_form(a, b) { fingerprint_of(a) == fingerprint_of(b) }
 
   found = group_by_form(glyphs, labels, glyph => least_form(glyph, level), fingerprint_of)
@@ -45,6 +46,10 @@ pub fn find(
     invariant every done in 0..index {
       is_at_level(recipes[done], level)
         and makes(recipes[done], glyphs[kept_for(found, done)], glyphs[done])
+    }
+
+    invariant every done in 0..index {
+      is_preferred(recipes[done], glyphs, kept_for(found, done), done, level)
     }
 
     kept = found.groups[found.group_of[index]][0]
@@ -92,6 +97,30 @@ pub spec fn rebuilds_all(copies: Copies, glyphs: [Contours], level: Level) -> Bo
       and is_at_level(recipe, level)
       and makes(recipe, glyphs[kept], glyphs[index])
   }
+}
+
+// Each recipe is settled by its glyph, its group's kept glyph and the level, so labels and
+// fingerprints have no say in it.
+pub spec fn has_preferred_recipes(copies: Copies, glyphs: [Contours], level: Level) -> Bool {
+  copies.recipes.size == glyphs.size and every index, recipe in copies.recipes {
+    is_preferred(recipe, glyphs, kept_for(copies.grouping, index), index, level)
+  }
+}
+
+spec fn is_preferred(
+  recipe: Recipe,
+  glyphs: [Contours],
+  kept: Int,
+  index: Int,
+  level: Level,
+) -> Bool {
+  0 <= kept < glyphs.size
+    and 0 <= index < glyphs.size
+    and if kept == index {
+      recipe == unchanged(glyphs[index])
+    } else {
+      recipe_between(glyphs[kept], glyphs[index], level) is some(found) and recipe == found
+    }
 }
 
 // The first glyph in this one's group, or -1 if there's none.

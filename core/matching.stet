@@ -20,6 +20,8 @@ part matching_proofs
 pub fn recipe_between(kept: [List<Point>], made: [List<Point>], level: Level) -> Recipe? {
   claim (result is not none) == has_matching_pose(kept, made, level)
   claim if result is some(found) { is_at_level(found, level) and makes(found, kept, made) }
+  claim never panics
+  claim terminates
 
   wanted = form_in(made, level, upright)
   for number in 0..pose_count(level) {
