@@ -146,16 +146,6 @@ pub proof fn only_one_grouping(first: Grouping, second: Grouping, count: Int) {
   claim first == second
 
   numbers_agree(first, second, count, count)
-  prove first.group_of == second.group_of
-  prove first.groups.size == second.groups.size by {
-    if first.groups.last() is some(members) {
-      prove first.group_of[members[0]] == first.groups.size - 1
-    }
-
-    if second.groups.last() is some(members) {
-      prove second.group_of[members[0]] == second.groups.size - 1
-    }
-  }
 
   prove every number in 0..first.groups.size { first.groups[number] == second.groups[number] } by {
     only_one_ascending_order(first.groups[number], second.groups[number])
@@ -188,6 +178,7 @@ proof fn lower_group_has_earlier_glyph(grouping: Grouping, count: Int, glyph: In
   require is_partition(grouping, count), 0 <= glyph < count, 0 <= number < grouping.group_of[glyph]
   claim any earlier in 0..glyph { grouping.group_of[earlier] == number }
 
+  // Groups are in the order of their first glyphs.
   prove grouping.groups[number][0] < grouping.groups[grouping.group_of[glyph]][0] <= glyph
 }
 
@@ -198,8 +189,5 @@ proof fn only_one_ascending_order(first: [Int], second: [Int]) {
   decreases first.size
   claim first == second
 
-  if first.size > 0 and second.size > 0 {
-    prove first[0] == second[0]
-    only_one_ascending_order(first[1..], second[1..])
-  }
+  if first.size > 0 and second.size > 0 { only_one_ascending_order(first[1..], second[1..]) }
 }
