@@ -1,7 +1,7 @@
 # glyphdedup
 A Stet package that finds the glyphs of a font that have the same outline, so that a font tool can store one and point the rest at it. Two glyphs match if they have the same contours, wherever each contour starts, whichever way it runs and whatever order they're in. Points have to match exactly, with their on-curve flags, so a moved or scaled copy is a different outline.
 
-It can also [find copies](#finding-copies) that are moved, mirrored or rotated, and say how to rebuild each one. That call respects holes.
+It can also [find copies](#finding-copies) that are moved, mirrored or rotated, and say how to rebuild each one. That call respects holes. Either way, you can [keep glyphs apart by a label](#keeping-glyphs-apart-by-a-label), such as an advance width.
 
 ## Using it
 Add this folder to your project with `stet add DIR fonts/glyphdedup`, and put an indented `may use Random` below its entry in your package.stet, so that it can draw a key.
@@ -27,19 +27,20 @@ fn main() {
 |-|-|
 | `group_glyphs(glyphs)` | `groups`, which lists the positions of each group's glyphs, and `group_of`, which has each glyph's group. Both follow the order of the input, and are the same in every run. |
 | `find_copies(glyphs, level)` | `grouping`, which has the groups of copies in the same form and order, and `recipes`, which has each glyph's recipe. Both are the same in every run. |
+| `group_labeled_glyphs(glyphs, labels)`, `find_labeled_copies(glyphs, labels, level)` | The same as those two, but glyphs only share a group if their labels are equal. They fail with a `WrongLabelCount` unless there's one label for each glyph. |
 | `follow_recipe(recipe, glyph)` | The glyph that the recipe makes from this one. It fails with a `Misfit` if it can't. |
 | `canonical_contour(points)` | The contour from the start and in the direction that come first, comparing points by x, then y, then off-curve before on-curve. |
 | `canonical_glyph(glyph)` | The glyph's canonical contours, sorted by size and then by their points. |
-| `new_run_key()` | A random key for the next two calls. `group_glyphs` and `find_copies` draw their own. |
+| `new_run_key()` | A random key for the next two calls. The calls that group glyphs or find copies draw their own. |
 | `contour_fingerprint(key, points)`, `glyph_fingerprint(key, glyph)` | A 64-bit SipHash of the canonical form. Equal fingerprints don't prove a match, and they mean nothing under another key, so don't save them. |
 
-Coordinates are `i32`s. Only `follow_recipe` can fail. demo/main.stet is a longer example, which `stet build demo/main.stet -o tmp/demo && tmp/demo` builds and runs.
+Coordinates are `i32`s. Only `follow_recipe` and the two calls that take labels can fail. demo/main.stet is a longer example, which `stet build demo/main.stet -o tmp/demo && tmp/demo` builds and runs.
 
 **`group_glyphs` ignores directions, and so holes too.** A font marks a hole by running the inner contour the other way. So store the first glyph of each group as you passed it, and never a canonical form. And if a font has both a ring and the same two contours running the same way, which draw a solid shape, they're put in one group. If you care about holes, use `find_copies(glyphs, :in_place)` instead.
 
-**Only the points that you pass are compared,** by `find_copies` too. Widths, hints and variations are for you to check, and so are these:
-- Expand a composite glyph, such as an accented letter, into its contours first. Every glyph that's passed with no contours is grouped with the space.
-- Group TrueType and CFF glyphs in separate calls. Two off-curve points in a row are two quadratic curves in one and a cubic in the other, so the same points draw different shapes.
+**Without labels, only the points that you pass are compared,** by `find_copies` too. Widths, hints and variations are for you to check or to put in a label. Watch for these too:
+- Expand a composite glyph, such as an accented letter, into its contours first. Every glyph that's passed with no contours is grouped with the space, unless their labels differ.
+- Group TrueType and CFF glyphs in separate calls, or give them different labels. Two off-curve points in a row are two quadratic curves in one and a cubic in the other, so the same points draw different shapes.
 - Don't repeat a contour's first point at its end. It counts as another point, so the contour wouldn't match a copy that starts elsewhere.
 
 ## Finding copies
@@ -85,6 +86,31 @@ Where several recipes fit, you get the lowest turn, and then forward before back
 
 Use `follow_recipe` to check a font before it ships. It fails with `:wrong_source_count`, or else with `:no_such_contour(at)`, `:contour_used_twice(at)`, `:no_such_start(at)` or `:point_out_of_range(at)`, where `sources[at]` is the one at fault.
 
+## Keeping glyphs apart by a label
+The 63 blank glyphs of DejaVu Sans have the same outline, and 13 different advance widths. A tool that pointed them all at the first would run the words together. So give each glyph a label, which holds whatever else has to agree, such as its advance width, its side bearing and its kind of curve.
+
+```stet
+import fonts/glyphdedup { Glyph, Label }
+
+fn main() {
+  // Four spaces, which have no contours, and their advance widths.
+  glyphs: List<Glyph> = [[], [], [], []]
+  widths = [651, 1024, 651, 2048]
+  labels: List<Label> = widths.map(width => [width])
+
+  grouping = glyphdedup.group_labeled_glyphs(glyphs, labels)
+  Console.print("{grouping.groups}")  // [[0, 2], [1], [3]]
+
+  copies = glyphdedup.find_labeled_copies(glyphs, labels, :turned)
+  Console.print("{copies.grouping.group_of}")  // [0, 1, 0, 2]
+}
+```
+
+- A `Label` is a list of `Int`s, which are signed and have 64 bits. It can have any length, or be empty. The package gives the numbers no meaning, and never turns or moves them.
+- Two labels are equal when they have the same numbers in the same order, so `[]`, `[0]` and `[0, 0]` all differ.
+- Two glyphs share a group when they would without labels and their labels are equal. The answers have the same form and order, and each recipe starts from the first glyph of its own group.
+- `labels[i]` is the label of `glyphs[i]`. With too few or too many, the call fails with `WrongLabelCount { glyphs, labels }`, which has both counts.
+
 ## What's proved
 Of outlines that match:
 - Rotating or reversing a contour never changes its canonical form, and a canonical contour is left unchanged.
@@ -103,7 +129,14 @@ Of copies:
 - A recipe loses no contour, and keeps the distance between any two points, even of different contours.
 - To find a glyph's group, `find_copies` only compares two forms if they have the same fingerprint, under a key that's drawn in that call. Glyphs that aren't copies share one only if SipHash collides or gives 0, as above.
 
-Of both:
+Of labels:
+- Two glyphs share a group exactly when their labels are equal and they'd share one without labels, at every level, whatever the key and even if fingerprints collide. The groups have the same form and order, with every glyph in exactly one.
+- If all the labels are equal, the groups and recipes are just those that you get without labels.
+- A glyph has the same label as its group's kept glyph, and following its recipe on that one gives it back point for point.
+- A call is refused exactly when there isn't one label for each glyph.
+- To find a glyph's group, two forms and their labels are only compared if they have the same fingerprint, under a key that's drawn in that call. That fingerprint covers the form and every bit of the label, so different ones share it only if SipHash collides or gives 0, as above.
+
+Of them all:
 - Every call ends, and none panics, unless memory runs out. The search for a contour's start reads at most three pairs of points for each point, in each direction.
 
 The rules about several calls are in proved.stet, and the others are on the functions in glyphdedup.stet and core/.
@@ -112,15 +145,15 @@ The rules about several calls are in proved.stet, and the others are on the func
 - **They don't show that glyphs that match look the same.** Composite glyphs and mixed kinds of curve can make them differ, and so can holes under `group_glyphs`, as described above.
 - **They don't show that SipHash is hard to collide.** That a crafted font can't fill one bucket rests on that, and on the key being unpredictable and secret. The key comes from your program's `Random`, so don't provide a seeded one for fonts that you don't trust.
 - **They count two kinds of work, and not time.** Those are the forms that are compared by `is_same_form`, and the points that the search reads by `point_after`. Work that goes round those two isn't counted, and nor are the sort of a glyph's contours, the lookups in std's Map, or the turns that `find_copies` tries and its search for each recipe.
-- They take the claims of Stet's standard library as given, including that its SipHash follows its definition. The rules about copies also rest on some that the library marks as assumed, and doesn't prove.
+- They take the claims of Stet's standard library as given, including that its SipHash follows its definition. The rules about copies, with or without labels, also rest on some that the library marks as assumed, and doesn't prove.
 
 No rule is checked at run time.
 
 ## What's only tested
 - That points are put in the order given above, and that the results agree with a slow model, even when fingerprints are forced to collide.
 - Which recipe is chosen where several fit, that it's the same whatever the fingerprints are, and that a glyph with no points gets an offset of (0, 0). These are compared with a slow model that tries every recipe.
-- Which `Misfit` a refusal gives, and that a ring isn't a copy of its solid.
+- Which `Misfit` a refusal gives, the counts in a `WrongLabelCount`, and that a ring isn't a copy of its solid.
 - That fingerprints agree with another implementation of SipHash, that each byte of the key affects them, and that near-identical glyphs get different ones.
-- The time for a whole font. test/large_fonts.stet tries an ordinary font, twelve crafted ones and merged ones of 1.5 million glyphs. It fails if grouping one or following its recipes takes 10 s of processor time, or finding its copies takes 30 s. On one core, grouping 65,535 glyphs with 6.5 million points took about 0.1 s, and the slowest crafted font, with 6 million, about 0.7 s. Finding turned copies tries 8 turns of each glyph in both directions, and took about 2 s and 7 s on those two.
+- The time for a whole font. test/large_fonts.stet tries an ordinary font, twelve crafted ones and merged ones of 1.5 million glyphs, and six more with labels of up to a million numbers. It fails if grouping one or following its recipes takes 10 s of processor time, or finding its copies takes 30 s. On one core, grouping 65,535 glyphs with 6.5 million points took about 0.1 s, and the slowest crafted font, with 6 million, about 0.7 s. Finding turned copies tries 8 turns of each glyph in both directions, and took about 2 s and 7 s on those two.
 
-Memory isn't proved or tested. Grouping keeps one copy of each distinct outline while it runs, and so does `find_copies`.
+Memory isn't proved or tested. Grouping keeps one copy of each distinct outline while it runs, and so does `find_copies`. With labels, they keep an outline and a label for each group.
