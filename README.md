@@ -154,6 +154,6 @@ No rule is checked at run time.
 - Which recipe is chosen where several fit, that it's the same whatever the fingerprints are, and that a glyph with no points gets an offset of (0, 0). These are compared with a slow model that tries every recipe.
 - Which `Misfit` a refusal gives, the counts in a `WrongLabelCount`, and that a ring isn't a copy of its solid.
 - That fingerprints agree with another implementation of SipHash, that each byte of the key affects them, and that near-identical glyphs get different ones.
-- The time for a whole font. test/large_fonts.stet tries an ordinary font, twelve crafted ones and merged ones of 1.5 million glyphs, and six more with labels of up to a million numbers. It fails if grouping one or following its recipes takes 10 s of processor time, or finding its copies takes 30 s. On one core, grouping 65,535 glyphs with 6.5 million points took about 0.1 s, and the slowest crafted font, with 6 million, about 0.7 s. Finding turned copies tries 8 turns of each glyph in both directions, and took about 2 s and 7 s on those two.
+- The time for a whole font. test/large_fonts.stet tries an ordinary font, twelve crafted ones and merged ones of 1.5 million glyphs, and test/large_labels.stet tries six more, with labels of up to a million numbers. They fail if grouping one or following its recipes takes 10 s of processor time, or finding its copies takes 30 s. On one core, grouping 65,535 glyphs with 6.5 million points took about 0.1 s, and the slowest crafted font, with 6 million, about 0.7 s. Finding turned copies tries 8 turns of each glyph in both directions, and took about 2 s and 7 s on those two.
 
 Memory isn't proved or tested. Grouping keeps one copy of each distinct outline while it runs, and so does `find_copies`. With labels, they keep an outline and a label for each group.

@@ -1,40 +1,14 @@
 // Times the package on a font of the largest size, and on fonts that are crafted to be slow. It
 // fails if one of them isn't grouped as it should be, gets a wrong recipe, or takes too long.
 
-import glyphdedup { Contour, Glyph, Label, Level, Point }
+import glyphdedup { Glyph, Level, Point }
 import random
-import tasks
-
-const max_glyphs = 65_535  // The most that an OpenType font can have.
-
-// A tool that merges fonts can pass more. It also takes this many to show up a search through all
-// the glyphs so far, which adds only a fraction of a second to a single font.
-const merged_glyphs = 1_500_000
-
-// Each font takes under a second, and would take far longer if any step were quadratic. This counts
-// processor time, so that a busy machine doesn't fail the script.
-const time_limit = 10s
-
-// Finding turned copies puts each glyph in 16 poses, and takes up to 5 s as a script is built.
-const copies_time_limit = 30s
-
-data WrongGroups { expected: Int, found: Int }
-data WrongRecipe { glyph: Int }
-
-fn on(x: Int, y: Int) -> Point { Point { x: i32(x), y: i32(y), on_curve: true } }
-
-// A walk along the axes and on diagonals, so that points often share an x, as they do in a font.
-fn random_contour(edit rng: random.Rng) -> Contour {
-  var points = Contour(), x = rng.below(2048), y = rng.below(2048)
-  for _ in 0..4 + rng.below(33) {
-    move = rng.below(3)
-    if move != 0 { x += rng.below(401) - 200 }
-    if move != 1 { y += rng.below(401) - 200 }
-    points.push(Point { x: i32(x), y: i32(y), on_curve: move != 2 })
-  }
-
-  points
+import ./timing {
+  check_groups, copies_time_limit, has_bit, line, max_glyphs, merged_glyphs, on, ordinary_outlines,
+  time_limit, timed,
 }
+
+data WrongRecipe { glyph: Int }
 
 // Adds glyphs that repeat the outlines in turn, each stored in a way of its own.
 fn with_copies(outlines: [Glyph], size: Size, edit rng: random.Rng) -> List<Glyph> {
@@ -74,27 +48,6 @@ fn with_recipes(outlines: [Glyph], size: Size, level: Level, edit rng: random.Rn
   }
 
   font
-}
-
-fn timed<T: Owned + Copy>(name: Str, font: [Glyph], limit: Duration, work: fn() -> T) -> T {
-  start = Clock.monotonic()
-  answer = tasks.isolated(tasks.Limits { cpu: :total(limit) }, work) catch report {
-    Log.line("{name}: stopped")
-    fail report
-  }
-
-  elapsed = Clock.monotonic() - start
-  points = font.sum(glyph => glyph.sum(contour => contour.size))
-  Console.print("{name}: {font.size} glyphs, {points} points, {elapsed.ms()} ms")
-  answer
-}
-
-fn check_groups(group_of: [Int], outline_count: Size) {
-  for index, found in group_of {
-    if found != index % outline_count {
-      fail WrongGroups { expected: index % outline_count, found }
-    }
-  }
 }
 
 // Times both ways of grouping. No outline may be a copy of another at `level`.
@@ -144,39 +97,10 @@ fn time_alike(name: Str, edit rng: random.Rng, glyph_at: fn(Int) -> Glyph) {
   time_font("alike but for {name}", List.filled_by(max_glyphs, glyph_at), max_glyphs, edit rng)
 }
 
-// Times both calls that take labels, on a font that repeats `count` different labeled glyphs.
-fn time_labels(name: Str, count: Size, size: Size, labeled_at: fn(Int) -> (Glyph, Label)) {
-  var font = List<Glyph>(), labels = List<Label>()
-  for index in 0..size {
-    (glyph, label) = labeled_at(index % count)
-    font.push(glyph)
-    labels.push(label)
-  }
-
-  grouping = timed(name, font, time_limit, () => {
-    glyphdedup.group_labeled_glyphs(font, labels) catch _ { panic("each glyph has a label") }
-  })
-
-  check_groups(grouping.group_of, count)
-
-  copies = timed("{name}, finding moved copies", font, copies_time_limit, () => {
-    glyphdedup.find_labeled_copies(font, labels, :moved) catch _ { panic("each glyph has a label") }
-  })
-
-  check_groups(copies.grouping.group_of, count)
-}
-
-fn line(size: Size) -> Contour { List.filled_by(size, at => on(at, 0)) }
-
-fn has_bit(number: Int, bit: Int) -> Bool { ((number >> bit) & 1) == 1 }
-
 fn main() {
   var rng = random.new(1)
 
-  ordinary = List.filled_by(
-    max_glyphs / 2,
-    _ => List.filled_by(1 + rng.below(9), _ => random_contour(edit rng)),
-  )
+  ordinary = ordinary_outlines(edit rng)
   time_font("ordinary", ordinary, max_glyphs, edit rng, :turned)
 
   time_font("all the same", ordinary[..1], max_glyphs, edit rng)
@@ -228,34 +152,4 @@ fn main() {
 
   dashes: List<Glyph> = List.filled_by(merged_glyphs, index => [[on(0, 0), on(index, 0)]])
   time_copies("merged, of every length", dashes, merged_glyphs, :turned, edit rng)
-
-  time_labels(
-    "ordinary, with widths",
-    ordinary.size,
-    max_glyphs,
-    index => (ordinary[index], [500 + index % 13]),
-  )
-
-  // These would share a bucket if a fingerprint left out the outline, or any part of the label.
-  time_labels(
-    "merged, with one label",
-    merged_glyphs,
-    merged_glyphs,
-    index => (dashes[index], [500]),
-  )
-  time_labels(
-    "merged, alike but for a label's high bits",
-    merged_glyphs,
-    merged_glyphs,
-    index => ([], [index << 32]),
-  )
-  time_labels("alike but for a label's last number", max_glyphs, max_glyphs, index => {
-    ([line(20)], List.filled(99, 0) + [index])
-  })
-
-  time_labels("alike but for the order of a label", max_glyphs, max_glyphs, index => {
-    ([line(20)], List.filled_by(32, at => if has_bit(index, at / 2) { at ^ 1 } else { at }))
-  })
-
-  time_labels("long labels", 3, 6, index => ([], List.filled(999_999, 0) + [index]))
 }
