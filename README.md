@@ -113,45 +113,45 @@ fn main() {
 
 ## What's proved
 Of outlines that match:
-- Rotating or reversing a contour never changes its canonical form, and a canonical contour is left unchanged.
-- A canonical contour is the input, rotated and perhaps reversed. Two contours, or two glyphs, have equal canonical forms exactly when they match.
+- Starting a contour at another point, or running it the other way, never changes its canonical form. A contour that's already canonical is left unchanged.
+- A canonical contour is the loop that you passed, perhaps from another start or running the other way. Two contours, or two glyphs, have equal canonical forms exactly when they match.
 - Glyphs that match have the same number of contours, and each contour of one is in the other. Restarting, reversing and reordering a glyph's contours always gives a match.
 - Contours or glyphs that match have the same fingerprint under any one key.
 - Two glyphs are in the same group exactly when they match, whatever the key and even if fingerprints collide.
 - Every glyph is in exactly one group, once. No group is empty, `groups` and `group_of` agree, and both are in the order of the input.
-- `group_glyphs` only compares two canonical forms if they have the same fingerprint, under a key that's made of 16 random bytes drawn in that call.
 - A fingerprint is SipHash-1-3, under its key, of every point and flag of every contour of the canonical form, or 0 for a glyph with no contours. Glyphs that don't match share one only if SipHash itself gives two different inputs the same output, or gives an output of 0.
 
 Of copies:
-- Following any glyph's recipe on its group's kept glyph is never refused, and gives back that glyph point for point. The recipe is at the level that you chose.
-- Two glyphs are in the same group exactly when a recipe at that level makes one from the other, whatever the key and even if fingerprints collide. The groups have the same form and order as above, with every glyph in exactly one.
+- Following any glyph's recipe on its group's kept glyph is never refused, and gives back that glyph point for point. The recipe is at the level that you chose, and is the same in every run.
+- Two glyphs are in the same group exactly when a recipe at that level makes one from the other, whatever the key and even if fingerprints collide. The groups are listed as above, with every glyph in exactly one.
 - `follow_recipe` refuses just the recipes that don't fit the glyph or would put a point out of range. For any other, it returns the glyph that's described above, with nothing wrapped round.
 - A recipe loses no contour, and keeps the distance between any two points, even of different contours.
-- To find a glyph's group, `find_copies` only compares two forms if they have the same fingerprint, under a key that's drawn in that call. Glyphs that aren't copies share one only if SipHash collides or gives 0, as above.
 
 Of labels:
-- Two glyphs share a group exactly when their labels are equal and they'd share one without labels, at every level, whatever the key and even if fingerprints collide. The groups have the same form and order, with every glyph in exactly one.
+- Two glyphs share a group exactly when their labels are equal and they'd share one without labels, at every level, whatever the key and even if fingerprints collide. The groups are listed as above, with every glyph in exactly one.
 - If all the labels are equal, the groups and recipes are just those that you get without labels.
 - A glyph has the same label as its group's kept glyph, and following its recipe on that one gives it back point for point.
 - A call is refused exactly when there isn't one label for each glyph.
-- To find a glyph's group, two forms and their labels are only compared if they have the same fingerprint, under a key that's drawn in that call. That fingerprint covers the form and every bit of the label, so different ones share it only if SipHash collides or gives 0, as above.
 
-Of them all:
-- Every call ends, and none panics, unless memory runs out. The search for a contour's start reads at most three pairs of points for each point, in each direction.
+Of any font, even a crafted one:
+- Every call ends, and none panics, unless memory runs out.
+- To find a glyph's group, a call only compares it with glyphs in the same bucket. It picks the bucket by a hash, under a key that's made of 16 random bytes drawn in that call.
+- Glyphs that belong in different groups share a bucket only if SipHash collides or gives 0, as above. For copies and labels, that hash isn't `glyph_fingerprint`, which sees neither holes nor labels, and changes when a glyph is moved or turned.
+- Each search for a contour's canonical start reads at most three pairs of points for each point.
 
 The rules about several calls are in proved.stet, and the others are on the functions in glyphdedup.stet and core/.
 
 ## Where the proofs stop
-- **They don't show that glyphs that match look the same.** Composite glyphs and mixed kinds of curve can make them differ, and so can holes under `group_glyphs`, as described above.
+- **They don't show that glyphs that match look the same.** Composite glyphs and mixed kinds of curve can make them differ, and so can holes under `group_glyphs` and `group_labeled_glyphs`, as described above.
 - **They don't show that SipHash is hard to collide.** That a crafted font can't fill one bucket rests on that, and on the key being unpredictable and secret. The key comes from your program's `Random`, so don't provide a seeded one for fonts that you don't trust.
-- **They count two kinds of work, and not time.** Those are the forms that are compared by `is_same_form`, and the points that the search reads by `point_after`. Work that goes round those two isn't counted, and nor are the sort of a glyph's contours, the lookups in std's Map, or the turns that `find_copies` tries and its search for each recipe.
+- **They don't show that a call is fast.** They count only the comparisons that `is_same_form` makes in a bucket, and the points that a search for a start reads by `point_after`. They count no other work, such as sorting a glyph's contours, looking up a bucket, trying each turn or working out a recipe.
 - They take the claims of Stet's standard library as given, including that its SipHash follows its definition. The rules about copies, with or without labels, also rest on some that the library marks as assumed, and doesn't prove.
 
 No rule is checked at run time.
 
 ## What's only tested
 - That points are put in the order given above, and that the results agree with a slow model, even when fingerprints are forced to collide.
-- Which recipe is chosen where several fit, that it's the same whatever the fingerprints are, and that a glyph with no points gets an offset of (0, 0). These are compared with a slow model that tries every recipe.
+- Which recipe is chosen where several fit, and that a glyph with no points gets an offset of (0, 0). These are compared with a slow model that tries every recipe.
 - Which `Misfit` a refusal gives, the counts in a `WrongLabelCount`, and that a ring isn't a copy of its solid.
 - That fingerprints agree with another implementation of SipHash, that each byte of the key affects them, and that near-identical glyphs get different ones.
 - The time for a whole font. test/large_fonts.stet tries an ordinary font, twelve crafted ones and merged ones of 1.5 million glyphs, and test/large_labels.stet tries six more, with labels of up to a million numbers. They fail if grouping one or following its recipes takes 10 s of processor time, or finding its copies takes 30 s. On one core, grouping 65,535 glyphs with 6.5 million points took about 0.1 s, and the slowest crafted font, with 6 million, about 0.7 s. Finding turned copies tries 8 turns of each glyph in both directions, and took about 2 s and 7 s on those two.
