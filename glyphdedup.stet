@@ -77,6 +77,9 @@ pub fn group_glyphs(glyphs: [Glyph]) -> Grouping uses Random.bytes {
       and fingerprint.of_glyph(key, a.contours) == fingerprint.of_glyph(key, b.contours)
   }
 
+  // Even under a known key, no glyph has to be tested against all those before it.
+  claim grouping.is_same_form.calls.size <= 2 * glyphs.size
+
   key = new_run_key()
   grouping.group(glyphs, none, form => fingerprint.of_glyph(key, form.contours))
 }
@@ -97,6 +100,8 @@ pub fn group_labeled_glyphs(glyphs: [Glyph], labels: [Label]) -> Grouping fails 
       and fingerprint.of_labeled(key, a.contours, a.label)
         == fingerprint.of_labeled(key, b.contours, b.label)
   }
+
+  claim grouping.is_same_form.calls.size <= 2 * glyphs.size
 
   labeling.check_count(labels, glyphs.size)
   key = new_run_key()
@@ -123,6 +128,8 @@ pub fn find_copies(glyphs: [Glyph], level: Level) -> Copies uses Random.bytes {
       and fingerprint.of_glyph(key, a.contours) == fingerprint.of_glyph(key, b.contours)
   }
 
+  claim grouping.is_same_form.calls.size <= 2 * glyphs.size
+
   key = new_run_key()
   copies.find(glyphs, none, level, form => fingerprint.of_glyph(key, form.contours))
 }
@@ -148,6 +155,8 @@ pub fn find_labeled_copies(glyphs: [Glyph], labels: [Label], level: Level) -> Co
       and fingerprint.of_labeled(key, a.contours, a.label)
         == fingerprint.of_labeled(key, b.contours, b.label)
   }
+
+  claim grouping.is_same_form.calls.size <= 2 * glyphs.size
 
   labeling.check_count(labels, glyphs.size)
   key = new_run_key()

@@ -28,6 +28,7 @@ pub fn find(
   claim rebuilds_all(result, glyphs, level)
   claim has_preferred_recipes(result, glyphs, level)
   claim before grouping.is_same_form(a, b) { fingerprint_of(a) == fingerprint_of(b) }
+  claim grouping.is_same_form.calls.size <= 2 * glyphs.size
 
   found = group_by_form(glyphs, labels, glyph => least_form(glyph, level), fingerprint_of)
 

@@ -24,6 +24,7 @@ pub fn group(
   claim is_partition(result, glyphs.size)
   claim matches_outlines(result, glyphs, labels)
   claim before is_same_form(a, b) { fingerprint_of(a) == fingerprint_of(b) }
+  claim is_same_form.calls.size <= 2 * glyphs.size
 
   grouping = group_by_form(glyphs, labels, glyph => outline.canonicalize(glyph), fingerprint_of)
 
@@ -61,6 +62,7 @@ pub fn group_by_form(
   }
 
   claim before is_same_form(a, b) { fingerprint_of(a) == fingerprint_of(b) }
+  claim is_same_form.calls.size <= 2 * glyphs.size
 
   var grouping = Grouping { groups: [], group_of: [] }
   var forms = List<Form>()             // One for each group.
