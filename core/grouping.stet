@@ -14,6 +14,10 @@ pub data Grouping {
 // What the glyphs of one group have in common.
 pub data Form { contours: Contours, label: Label }
 
+Form is Ordered
+
+data Fingerprinted { fingerprint: u64, form: Form }
+
 // Groups the glyphs that have the same outline and the same label.
 pub fn group(
   glyphs: [Contours],
@@ -45,7 +49,9 @@ pub fn group(
   grouping
 }
 
-// The fingerprint only decides which forms are compared, so a poor one costs time and nothing else.
+// A glyph is only compared with the first group that has its fingerprint, and starts a new group if
+// they differ. That can split a group, so after any collision, one sort finds the parts to join.
+// Thus a poor fingerprint never changes the answer, and can't make the time quadratic.
 pub fn group_by_form(
   glyphs: [Contours],
   labels: [Label]?,
@@ -65,42 +71,96 @@ pub fn group_by_form(
   claim is_same_form.calls.size <= 2 * glyphs.size
 
   var grouping = Grouping { groups: [], group_of: [] }
-  var forms = List<Form>()             // One for each group.
-  var buckets = Map<u64, List<Int>>()  // The groups that have each fingerprint.
+  var forms = List<Fingerprinted>()  // One for each group.
+  var firsts = Map<u64, Size>()      // The first group that has each fingerprint.
+  var has_collided = false
   for index, glyph in glyphs {
     invariant is_partition(grouping, index) and forms.size == grouping.groups.size
     invariant every done in 0..index {
-      forms[grouping.group_of[done]].contours == form_of(glyphs[done])
-        and forms[grouping.group_of[done]].label == label_at(labels, done)
+      forms[grouping.group_of[done]].form.contours == form_of(glyphs[done])
+        and forms[grouping.group_of[done]].form.label == label_at(labels, done)
     }
 
-    invariant forms.all_distinct(form => form)
-    invariant every fingerprint, listed in buckets {
-      every number in listed {
-        0 <= number < forms.size and fingerprint_of(forms[number]) == fingerprint
-      }
+    invariant every seen in forms { seen.fingerprint == fingerprint_of(seen.form) }
+    invariant every fingerprint, number in firsts {
+      number < forms.size and forms[number].fingerprint == fingerprint
     }
 
-    invariant every number, form in forms {
-      buckets.get(fingerprint_of(form)) is some(listed) and listed.has(number)
-    }
+    invariant has_collided or every number, seen in forms { firsts.get(seen.fingerprint) == number }
+    invariant is_same_form.calls.size <= index
 
     form = Form { contours: form_of(glyph), label: label_at(labels, index) }
-    edit bucket = buckets.get_or_insert(fingerprint_of(form), [])
-    if bucket.first_where(number => is_same_form(forms[number], form)) is some(number) {
-      grouping.add(number)
+    fingerprint = fingerprint_of(form)
+    first = firsts.get_or_insert(fingerprint, forms.size)
+    if first < forms.size and is_same_form(forms[first].form, form) {
+      grouping.add(first)
     } else {
-      bucket.push(forms.size)
+      if first != forms.size { has_collided = true }
       grouping.add(forms.size)
-      forms.push(form)
+      forms.push(Fingerprinted { fingerprint, form })
     }
   }
 
-  grouping
+  if has_collided { grouping.joined(ranks_of(forms)) } else { grouping }
 }
 
-// Comparisons are what a crowded bucket costs. Make them all here, where claims can see them.
+// Gives each form a number, which only equal forms share.
+fn ranks_of(forms: [Fingerprinted]) -> List<Int> {
+  claim result.size == forms.size and every rank in result { 0 <= rank < forms.size }
+  claim every a in 0..forms.size {
+    every b in 0..forms.size { (result[a] == result[b]) == (forms[a] == forms[b]) }
+  }
+
+  claim is_same_form.calls.size <= forms.size
+
+  var order = List.filled_by(forms.size, number => number)
+  order.sort_with((a, b) => forms[a].is_before(forms[b]))
+
+  var ranks = List.filled(forms.size, 0)
+  for at in 1..order.size {
+    (previous, number) = (order[at - 1], order[at])
+    ranks[number] = if forms[previous].is_same(forms[number]) { ranks[previous] } else { at }
+  }
+
+  ranks
+}
+
+fn Fingerprinted.is_same(self, other: Fingerprinted) -> Bool {
+  @fingerprint == other.fingerprint and is_same_form(@form, other.form)
+}
+
+fn Fingerprinted.is_before(self, other: Fingerprinted) -> Bool {
+  if @fingerprint != other.fingerprint { return @fingerprint < other.fingerprint }
+  is_earlier_form(@form, other.form)
+}
+
+// Comparisons are what colliding fingerprints cost. Make them all in these two, where claims can
+// see them.
 fn is_same_form(a: Form, b: Form) -> Bool { a == b }
+
+fn is_earlier_form(a: Form, b: Form) -> Bool { a < b }
+
+// Joins the groups that have the same rank.
+fn Grouping.joined(self, ranks: [Int]) -> Grouping {
+  proved require is_partition(self, @group_of.size) and ranks.size == @groups.size
+  proved require every rank in ranks { 0 <= rank < ranks.size }
+  claim is_partition(result, @group_of.size)
+  claim every a in 0..@group_of.size {
+    every b in 0..@group_of.size {
+      (result.group_of[a] == result.group_of[b]) == (ranks[@group_of[a]] == ranks[@group_of[b]])
+    }
+  }
+
+  var joined = Grouping { groups: [], group_of: [] }
+  var numbers: List<Size?> = List.filled(ranks.size, none)  // The new group of each rank.
+  for group in @group_of {
+    number = numbers[ranks[group]] else joined.groups.size
+    numbers[ranks[group]] = number
+    joined.add(number)
+  }
+
+  joined
+}
 
 // Puts the next glyph in a group, which is a new one if `number` is just past the last.
 fn Grouping.add(edit self, number: Int) {

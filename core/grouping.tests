@@ -17,6 +17,22 @@ test "colliding fingerprints don't merge glyphs whose labels differ" {
   expect group(glyphs, labels, _ => 0).groups == plain_groups(glyphs, labels)
 }
 
+test "any fingerprints give the model's groups, wherever the repeats and collisions fall" (
+  picks: List<u8>,
+  fingerprints: [u64; 5],
+  seed: u32,
+) {
+  var rng = random.new(seed)
+  outlines = small_glyphs(1)
+  glyphs = picks.map(pick => outlines[Int(pick) % outlines.size])
+  labels = similar_labels(glyphs.size, edit rng)
+  grouping = group(glyphs, labels, form => {
+    fingerprints[form.contours.sum(points => points.size) + form.label.size]
+  })
+
+  expect grouping.groups == plain_groups(glyphs, labels)
+}
+
 test "the caller chooses what a form is" {
   glyphs: List<Contours> = [[[on(1, 1)], [on(2, 2)]], [[on(2, 2)]], [[on(1, 1)], []]]
   grouping = group_by_form(glyphs, none, glyph => copy glyph[..1], _ => 0)
