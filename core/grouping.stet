@@ -2,6 +2,7 @@
 
 import ./labeling { Label, has_count, label_at, same_label }
 import ./outline { Contours, form_decides_outline, same_outline }
+import ./lookup { Lookup }
 
 // A glyph is named by its position in the input, and a group by its position in `groups`.
 pub data Grouping {
@@ -15,8 +16,6 @@ pub data Grouping {
 pub data Form { contours: Contours, label: Label }
 
 Form is Ordered
-
-data Fingerprinted { fingerprint: u64, form: Form }
 
 // Groups the glyphs that have the same outline and the same label.
 pub fn group(
@@ -49,9 +48,9 @@ pub fn group(
   grouping
 }
 
-// A glyph is only compared with the first group that has its fingerprint, and starts a new group if
-// they differ. That can split a group, so after any collision, one sort finds the parts to join.
-// Thus a poor fingerprint never changes the answer, and can't make the time quadratic.
+// Each glyph is compared with one group at most, which its fingerprint finds, and otherwise starts
+// a new one. Crafted fingerprints can split a group that way, and then one sort finds the parts to
+// join. So they never change the answer, and can't make the time quadratic.
 pub fn group_by_form(
   glyphs: [Contours],
   labels: [Label]?,
@@ -71,41 +70,44 @@ pub fn group_by_form(
   claim is_same_form.calls.size <= 2 * glyphs.size
 
   var grouping = Grouping { groups: [], group_of: [] }
-  var forms = List<Fingerprinted>()  // One for each group.
-  var firsts = Map<u64, Size>()      // The first group that has each fingerprint.
-  var has_collided = false
+  grouping.group_of.reserve(glyphs.size)
+
+  // These have a form and a fingerprint for each group.
+  var forms = List<Form>(), lookup = Lookup.new(glyphs.size)
   for index, glyph in glyphs {
     invariant is_partition(grouping, index) and forms.size == grouping.groups.size
     invariant every done in 0..index {
-      forms[grouping.group_of[done]].form.contours == form_of(glyphs[done])
-        and forms[grouping.group_of[done]].form.label == label_at(labels, done)
+      forms[grouping.group_of[done]].contours == form_of(glyphs[done])
+        and forms[grouping.group_of[done]].label == label_at(labels, done)
     }
 
-    invariant every seen in forms { seen.fingerprint == fingerprint_of(seen.form) }
-    invariant every fingerprint, number in firsts {
-      number < forms.size and forms[number].fingerprint == fingerprint
-    }
-
-    invariant has_collided or every number, seen in forms { firsts.get(seen.fingerprint) == number }
+    invariant lookup.fingerprints.size == forms.size
+    invariant every number, form in forms { lookup.fingerprints[number] == fingerprint_of(form) }
     invariant is_same_form.calls.size <= index
 
     form = Form { contours: form_of(glyph), label: label_at(labels, index) }
     fingerprint = fingerprint_of(form)
-    first = firsts.get_or_insert(fingerprint, forms.size)
-    if first < forms.size and is_same_form(forms[first].form, form) {
-      grouping.add(first)
+    if lookup.find(fingerprint) is some(number) and is_same_form(forms[number], form) {
+      grouping.add(number)
     } else {
-      if first != forms.size { has_collided = true }
+      lookup.push(fingerprint)
       grouping.add(forms.size)
-      forms.push(Fingerprinted { fingerprint, form })
+      forms.push(form)
     }
   }
 
-  if has_collided { grouping.joined(ranks_of(forms)) } else { grouping }
+  if lookup.is_complete { grouping } else { grouping.joined(ranks_of(forms, lookup.fingerprints)) }
 }
 
 // Gives each form a number, which only equal forms share.
-fn ranks_of(forms: [Fingerprinted]) -> List<Int> {
+fn ranks_of(forms: [Form], fingerprints: [u64]) -> List<Int> {
+  proved require fingerprints.size == forms.size
+  proved require every a in 0..forms.size {
+    every b in 0..forms.size {
+      if forms[a] == forms[b] { fingerprints[a] == fingerprints[b] }
+    }
+  }
+
   claim result.size == forms.size and every rank in result { 0 <= rank < forms.size }
   claim every a in 0..forms.size {
     every b in 0..forms.size { (result[a] == result[b]) == (forms[a] == forms[b]) }
@@ -114,24 +116,19 @@ fn ranks_of(forms: [Fingerprinted]) -> List<Int> {
   claim is_same_form.calls.size <= forms.size
 
   var order = List.filled_by(forms.size, number => number)
-  order.sort_with((a, b) => forms[a].is_before(forms[b]))
+  order.sort_with((a, b) => {
+    if fingerprints[a] != fingerprints[b] { return fingerprints[a] < fingerprints[b] }
+    is_earlier_form(forms[a], forms[b])
+  })
 
   var ranks = List.filled(forms.size, 0)
   for at in 1..order.size {
-    (previous, number) = (order[at - 1], order[at])
-    ranks[number] = if forms[previous].is_same(forms[number]) { ranks[previous] } else { at }
+    (a, b) = (order[at - 1], order[at])
+    is_repeat = fingerprints[a] == fingerprints[b] and is_same_form(forms[a], forms[b])
+    ranks[b] = if is_repeat { ranks[a] } else { at }
   }
 
   ranks
-}
-
-fn Fingerprinted.is_same(self, other: Fingerprinted) -> Bool {
-  @fingerprint == other.fingerprint and is_same_form(@form, other.form)
-}
-
-fn Fingerprinted.is_before(self, other: Fingerprinted) -> Bool {
-  if @fingerprint != other.fingerprint { return @fingerprint < other.fingerprint }
-  is_earlier_form(@form, other.form)
 }
 
 // Comparisons are what colliding fingerprints cost. Make them all in these two, where claims can

@@ -33,6 +33,12 @@ test "any fingerprints give the model's groups, wherever the repeats and collisi
   expect grouping.groups == plain_groups(glyphs, labels)
 }
 
+test "fingerprints that differ but overfill the table don't split a group" {
+  dots: List<Contours> = List.filled_by(600, at => [[on(i32(at % 300), 0)]])
+  grouping = group(dots, none, form => u64(form.contours[0][0].x) << 32)
+  expect grouping.group_of == List.filled_by(600, at => at % 300)
+}
+
 test "the caller chooses what a form is" {
   glyphs: List<Contours> = [[[on(1, 1)], [on(2, 2)]], [[on(2, 2)]], [[on(1, 1)], []]]
   grouping = group_by_form(glyphs, none, glyph => copy glyph[..1], _ => 0)

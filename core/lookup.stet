@@ -1,0 +1,53 @@
+// A list of fingerprints, with a hash table to find them that gives up rather than be slow.
+//
+// A Map wouldn't do. It's only fast while its own seed is secret, and a tool that fixes the
+// system's random bytes fixes that too.
+
+// At least half of the slots stay free, so a run this long all but never arises by chance.
+const max_probes = 128
+
+pub type Lookup {
+  pub readonly fingerprints: List<u64>,
+  // False once a fingerprint has been left out of the table, as a repeat or for lack of a slot.
+  pub readonly is_complete: Bool,
+  // Each is 0 if it's free, or else one more than a place in `fingerprints`.
+  slots: List<u32>,
+}
+  claim @slots.size > max_probes
+  claim every slot in @slots { slot <= @fingerprints.size }
+
+// Has room for `capacity` fingerprints.
+pub fn Lookup.new(capacity: Size) -> Lookup {
+  slots = List.filled((2 << capacity.bit_width()) + max_probes, u32(0))
+  Lookup { fingerprints: [], is_complete: true, slots }
+}
+
+// Returns the fingerprint's place in the list. It can only miss one if the table isn't complete.
+pub fn Lookup.find(self, fingerprint: u64) -> Size? {
+  claim if result is some(place) { @fingerprints.get(place) == fingerprint }
+
+  Size.of(Int(@slots[try @slot_for(fingerprint)]) - 1)
+}
+
+pub fn Lookup.push(edit self, fingerprint: u64) {
+  claim @fingerprints == old @fingerprints + [fingerprint]
+
+  found = @slot_for(fingerprint)
+  @fingerprints.push(fingerprint)
+  if found is some(at) and @slots[at] == 0 and u32.of(@fingerprints.size) is some(slot) {
+    @slots[at] = slot
+  } else {
+    @is_complete = false
+  }
+}
+
+// The slot that has this fingerprint, or else the free one where it goes.
+fn Lookup.slot_for(self, fingerprint: u64) -> Size? {
+  home = Int(fingerprint & u64(@slots.size - max_probes - 1))
+  for at in home..home + max_probes {
+    slot = Int(@slots[at])
+    if slot == 0 or @fingerprints[slot - 1] == fingerprint { return at }
+  }
+
+  none
+}
