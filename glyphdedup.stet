@@ -68,17 +68,15 @@ pub fn group_glyphs(glyphs: [Glyph]) -> Grouping uses Random.bytes {
   claim grouping.is_partition(result, glyphs.size)
   claim grouping.matches_outlines(result, glyphs, none)
 
-  // A font can't crowd a bucket: two forms are only compared if the whole of each has the same
-  // fingerprint, under a key that's made of the random bytes that this call drew.
-  claim before grouping.is_same_form(a, b) {
-    last Random.bytes returned drawn
-      and last new_run_key returned key
-      and fingerprint.is_made_of(key, drawn)
-      and fingerprint.of_glyph(key, a.contours) == fingerprint.of_glyph(key, b.contours)
-  }
+  // Under a secret key, a font can't crowd a bucket: two forms are only compared if the whole of
+  // each has the same fingerprint.
+  claim before grouping.is_same_form(a, b) { share_fingerprint(a, b) }
+  claim before grouping.sorted_numbers(forms, hashes) { are_fingerprints(hashes, forms) }
 
-  // Even under a known key, no glyph has to be tested against all those before it.
+  // Even under a known key, a call makes at most two tests for each glyph, besides one sort.
   claim grouping.is_same_form.calls.size <= 2 * glyphs.size
+  claim grouping.sorted_numbers.calls.size <= 1
+  claim never uses grouping.is_earlier_form except [grouping.sorted_numbers]
 
   key = new_run_key()
   grouping.group(glyphs, none, form => fingerprint.of_glyph(key, form.contours))
@@ -93,15 +91,11 @@ pub fn group_labeled_glyphs(glyphs: [Glyph], labels: [Label]) -> Grouping fails 
   claim if succeeds { grouping.matches_outlines(result, glyphs, labels) }
 
   // The fingerprint covers the label too, so a font can't crowd a bucket with labels either.
-  claim before grouping.is_same_form(a, b) {
-    last Random.bytes returned drawn
-      and last new_run_key returned key
-      and fingerprint.is_made_of(key, drawn)
-      and fingerprint.of_labeled(key, a.contours, a.label)
-        == fingerprint.of_labeled(key, b.contours, b.label)
-  }
-
+  claim before grouping.is_same_form(a, b) { share_labeled_fingerprint(a, b) }
+  claim before grouping.sorted_numbers(forms, hashes) { are_labeled_fingerprints(hashes, forms) }
   claim grouping.is_same_form.calls.size <= 2 * glyphs.size
+  claim grouping.sorted_numbers.calls.size <= 1
+  claim never uses grouping.is_earlier_form except [grouping.sorted_numbers]
 
   labeling.check_count(labels, glyphs.size)
   key = new_run_key()
@@ -120,15 +114,12 @@ pub fn find_copies(glyphs: [Glyph], level: Level) -> Copies uses Random.bytes {
   claim copies.rebuilds_all(result, glyphs, level)
   claim copies.has_preferred_recipes(result, glyphs, level)
 
-  // As in `group_glyphs`, a font can't crowd a bucket.
-  claim before grouping.is_same_form(a, b) {
-    last Random.bytes returned drawn
-      and last new_run_key returned key
-      and fingerprint.is_made_of(key, drawn)
-      and fingerprint.of_glyph(key, a.contours) == fingerprint.of_glyph(key, b.contours)
-  }
-
+  // As in `group_glyphs`, no font can force many comparisons.
+  claim before grouping.is_same_form(a, b) { share_fingerprint(a, b) }
+  claim before grouping.sorted_numbers(forms, hashes) { are_fingerprints(hashes, forms) }
   claim grouping.is_same_form.calls.size <= 2 * glyphs.size
+  claim grouping.sorted_numbers.calls.size <= 1
+  claim never uses grouping.is_earlier_form except [grouping.sorted_numbers]
 
   key = new_run_key()
   copies.find(glyphs, none, level, form => fingerprint.of_glyph(key, form.contours))
@@ -147,16 +138,12 @@ pub fn find_labeled_copies(glyphs: [Glyph], labels: [Label], level: Level) -> Co
   claim if succeeds { copies.rebuilds_all(result, glyphs, level) }
   claim if succeeds { copies.has_preferred_recipes(result, glyphs, level) }
 
-  // As in `group_labeled_glyphs`, a font can't crowd a bucket.
-  claim before grouping.is_same_form(a, b) {
-    last Random.bytes returned drawn
-      and last new_run_key returned key
-      and fingerprint.is_made_of(key, drawn)
-      and fingerprint.of_labeled(key, a.contours, a.label)
-        == fingerprint.of_labeled(key, b.contours, b.label)
-  }
-
+  // As in `group_labeled_glyphs`, no font can force many comparisons.
+  claim before grouping.is_same_form(a, b) { share_labeled_fingerprint(a, b) }
+  claim before grouping.sorted_numbers(forms, hashes) { are_labeled_fingerprints(hashes, forms) }
   claim grouping.is_same_form.calls.size <= 2 * glyphs.size
+  claim grouping.sorted_numbers.calls.size <= 1
+  claim never uses grouping.is_earlier_form except [grouping.sorted_numbers]
 
   labeling.check_count(labels, glyphs.size)
   key = new_run_key()
@@ -208,4 +195,41 @@ pub fn glyph_fingerprint(key: RunKey, glyph: [Contour]) -> u64 {
   claim result == fingerprint.glyph_hash(key, canonical_glyph(glyph))
 
   fingerprint.of_glyph(key, canonical_glyph(glyph))
+}
+
+// The rest of this file is only for the proofs.
+
+// Whether two forms have the same fingerprint, under a key that's made of the random bytes that
+// this call drew.
+spec fn share_fingerprint(a: grouping.Form, b: grouping.Form) -> Bool {
+  last Random.bytes returned drawn
+    and last new_run_key returned key
+    and fingerprint.is_made_of(key, drawn)
+    and fingerprint.of_glyph(key, a.contours) == fingerprint.of_glyph(key, b.contours)
+}
+
+spec fn share_labeled_fingerprint(a: grouping.Form, b: grouping.Form) -> Bool {
+  last Random.bytes returned drawn
+    and last new_run_key returned key
+    and fingerprint.is_made_of(key, drawn)
+    and fingerprint.of_labeled(key, a.contours, a.label)
+      == fingerprint.of_labeled(key, b.contours, b.label)
+}
+
+// Whether these are the forms' fingerprints under that key. `sorted_numbers` claims that it only
+// compares forms whose fingerprints are equal.
+spec fn are_fingerprints(hashes: [u64], forms: [grouping.Form]) -> Bool {
+  last Random.bytes returned drawn
+    and last new_run_key returned key
+    and fingerprint.is_made_of(key, drawn)
+    and every at, form in forms { hashes.get(at) == fingerprint.of_glyph(key, form.contours) }
+}
+
+spec fn are_labeled_fingerprints(hashes: [u64], forms: [grouping.Form]) -> Bool {
+  last Random.bytes returned drawn
+    and last new_run_key returned key
+    and fingerprint.is_made_of(key, drawn)
+    and every at, form in forms {
+      hashes.get(at) == fingerprint.of_labeled(key, form.contours, form.label)
+    }
 }

@@ -28,7 +28,12 @@ pub fn find(
   claim rebuilds_all(result, glyphs, level)
   claim has_preferred_recipes(result, glyphs, level)
   claim before grouping.is_same_form(a, b) { fingerprint_of(a) == fingerprint_of(b) }
+  claim before grouping.sorted_numbers(forms, hashes) {
+    every at, form in forms { hashes.get(at) == fingerprint_of(form) }
+  }
+
   claim grouping.is_same_form.calls.size <= 2 * glyphs.size
+  claim grouping.sorted_numbers.calls.size <= 1
 
   found = group_by_form(glyphs, labels, glyph => least_form(glyph, level), fingerprint_of)
 

@@ -27,7 +27,12 @@ pub fn group(
   claim is_partition(result, glyphs.size)
   claim matches_outlines(result, glyphs, labels)
   claim before is_same_form(a, b) { fingerprint_of(a) == fingerprint_of(b) }
+  claim before sorted_numbers(forms, hashes) {
+    every at, form in forms { hashes.get(at) == fingerprint_of(form) }
+  }
+
   claim is_same_form.calls.size <= 2 * glyphs.size
+  claim sorted_numbers.calls.size <= 1
 
   grouping = group_by_form(glyphs, labels, glyph => outline.canonicalize(glyph), fingerprint_of)
 
@@ -67,7 +72,12 @@ pub fn group_by_form(
   }
 
   claim before is_same_form(a, b) { fingerprint_of(a) == fingerprint_of(b) }
+  claim before sorted_numbers(forms, hashes) {
+    every at, form in forms { hashes.get(at) == fingerprint_of(form) }
+  }
+
   claim is_same_form.calls.size <= 2 * glyphs.size
+  claim sorted_numbers.calls.size <= 1
 
   var grouping = Grouping { groups: [], group_of: [] }
   grouping.group_of.reserve(glyphs.size)
@@ -102,33 +112,56 @@ pub fn group_by_form(
 // Gives each form a number, which only equal forms share.
 fn ranks_of(forms: [Form], fingerprints: [u64]) -> List<Int> {
   proved require fingerprints.size == forms.size
-  proved require every a in 0..forms.size {
+  claim result.size == forms.size and every rank in result { 0 <= rank < forms.size }
+  claim every a in 0..forms.size {
     every b in 0..forms.size {
-      if forms[a] == forms[b] { fingerprints[a] == fingerprints[b] }
+      (result[a] == result[b]) == are_same(forms, fingerprints, a, b)
     }
   }
 
-  claim result.size == forms.size and every rank in result { 0 <= rank < forms.size }
-  claim every a in 0..forms.size {
-    every b in 0..forms.size { (result[a] == result[b]) == (forms[a] == forms[b]) }
+  claim before is_same_form(a, b) { are_listed_alike(forms, fingerprints, a, b) }
+  claim before sorted_numbers(listed, hashes) { listed == forms and hashes == fingerprints }
+  claim is_same_form.calls.size <= forms.size
+  claim sorted_numbers.calls.size <= 1
+
+  order = sorted_numbers(forms, fingerprints)
+  var ranks = List.filled(forms.size, 0)
+  for at, number in order {
+    invariant is_same_form.calls.size <= at
+    invariant every i in 0..at { 0 <= ranks[order[i]] <= i }
+    invariant every i in 0..at {
+      every j in 0..at {
+        (ranks[order[i]] == ranks[order[j]]) == are_same(forms, fingerprints, order[i], order[j])
+      }
+    }
+
+    proof if at > 0 { nothing_comes_between(forms, fingerprints, order, at) }
+    is_repeat = order.get(at - 1) is some(previous)
+      and fingerprints[previous] == fingerprints[number]
+      and is_same_form(forms[previous], forms[number])
+    ranks[number] = if is_repeat { ranks[order[at - 1]] } else { at }
   }
 
-  claim is_same_form.calls.size <= forms.size
+  ranks
+}
 
-  var order = List.filled_by(forms.size, number => number)
-  order.sort_with((a, b) => {
+// Numbers the forms from 0, and sorts the numbers by fingerprint and then by form.
+fn sorted_numbers(forms: [Form], fingerprints: [u64]) -> List<Int> {
+  proved require fingerprints.size == forms.size
+  claim result.size == forms.size and every number in result { 0 <= number < forms.size }
+  claim every number in 0..forms.size { result.has(number) }
+  claim result.all_distinct(number => number)
+  claim result.sorted((a, b) => comes_before(forms, fingerprints, a, b))
+  claim before is_earlier_form(a, b) { are_listed_alike(forms, fingerprints, a, b) }
+
+  var numbers = List.filled_by(forms.size, number => number)
+  prove numbers == range_list(0, forms.size)
+  numbers.sort_with((a, b) => {
     if fingerprints[a] != fingerprints[b] { return fingerprints[a] < fingerprints[b] }
     is_earlier_form(forms[a], forms[b])
   })
 
-  var ranks = List.filled(forms.size, 0)
-  for at in 1..order.size {
-    (a, b) = (order[at - 1], order[at])
-    is_repeat = fingerprints[a] == fingerprints[b] and is_same_form(forms[a], forms[b])
-    ranks[b] = if is_repeat { ranks[a] } else { at }
-  }
-
-  ranks
+  numbers
 }
 
 // Comparisons are what colliding fingerprints cost. Make them all in these two, where claims can
@@ -150,7 +183,15 @@ fn Grouping.joined(self, ranks: [Int]) -> Grouping {
 
   var joined = Grouping { groups: [], group_of: [] }
   var numbers: List<Size?> = List.filled(ranks.size, none)  // The new group of each rank.
-  for group in @group_of {
+  for index, group in @group_of {
+    invariant is_partition(joined, index) and numbers.size == ranks.size
+    invariant every done in 0..index { numbers[ranks[@group_of[done]]] == joined.group_of[done] }
+    invariant every rank, number in numbers {
+      if number is some(taken) {
+        taken < joined.groups.size and ranks[@group_of[joined.groups[taken][0]]] == rank
+      }
+    }
+
     number = numbers[ranks[group]] else joined.groups.size
     numbers[ranks[group]] = number
     joined.add(number)
@@ -172,6 +213,42 @@ fn Grouping.add(edit self, number: Int) {
 }
 
 // The rest of this file is only for the proofs.
+
+spec fn are_same(forms: [Form], fingerprints: [u64], a: Int, b: Int) -> Bool {
+  fingerprints.get(a) == fingerprints.get(b) and forms.get(a) == forms.get(b)
+}
+
+spec fn comes_before(forms: [Form], fingerprints: [u64], a: Int, b: Int) -> Bool {
+  0 <= a < forms.size
+    and 0 <= b < forms.size
+    and fingerprints.size == forms.size
+    and if fingerprints[a] != fingerprints[b] {
+      fingerprints[a] < fingerprints[b]
+    } else {
+      forms[a] < forms[b]
+    }
+}
+
+// In sorted order, equal forms are next to each other.
+proof fn nothing_comes_between(forms: [Form], fingerprints: [u64], order: [Int], at: Int) {
+  require fingerprints.size == forms.size, 0 < at < order.size
+  require every number in order { 0 <= number < forms.size }
+  require order.sorted((a, b) => comes_before(forms, fingerprints, a, b))
+  claim every earlier in 0..at {
+    if are_same(forms, fingerprints, order[earlier], order[at]) {
+      are_same(forms, fingerprints, order[at - 1], order[at])
+    }
+  }
+}
+
+// Whether both forms are listed, with the same fingerprint.
+spec fn are_listed_alike(forms: [Form], fingerprints: [u64], a: Form, b: Form) -> Bool {
+  any i in 0..forms.size {
+    any j in 0..forms.size {
+      forms[i] == a and forms[j] == b and fingerprints.get(i) == fingerprints.get(j)
+    }
+  }
+}
 
 // Each of `count` glyphs is listed once, in the group that `group_of` names, and nothing else is.
 pub spec fn is_partition(grouping: Grouping, count: Int) -> Bool {

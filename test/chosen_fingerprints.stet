@@ -30,19 +30,20 @@ fn numbers_in(order: Order, count: Size, edit rng: random.Rng) -> List<Int> {
   numbers
 }
 
-table fingerprint_for(crowding: Crowding, number: Int) -> Int {
+table fingerprint_for(crowding: Crowding, number: u64) -> u64 {
   :all_equal     | _ => 0
   :a_few_crowds  | _ => number % 3
   :in_pairs      | _ => number / 2
   :consecutive   | _ => number
-  :evenly_spaced | _ => number * 12 * font_size
-  :same_low_bits | _ => number << 32
+  :evenly_spaced | _ => number *% u64(12 * font_size)
+  :same_low_bits | _ => number <<% 32
 }
 
-// Each glyph has a number, which is in its label or else is the length of its one line.
-fn number_of(form: Form) -> Int {
-  (a, b) = (form.contours[0][0], form.contours[0][1])
-  form.label.first() else (Int(a.x) - Int(b.x)).abs() + (Int(a.y) - Int(b.y)).abs()
+// A drawn glyph has a number, which is in its label or else is the length of its one line.
+fn number_of(form: Form) -> u64 {
+  if form.label is [number] { return u64.wrap(number) }
+  [[a, b]] = form.contours else return 0
+  u64((Int(a.x) - Int(b.x)).abs() + (Int(a.y) - Int(b.y)).abs())
 }
 
 // Times both ways of grouping, on a font that repeats `count` different glyphs.
@@ -52,13 +53,18 @@ fn time_font(
   labels: [Label]?,
   count: Size,
   level: Level,
-  fingerprint_of: pure fn(Form) -> u64,
+  crowding: Crowding,
 ) {
-  found = timed(name, font, time_limit, () => grouping.group(font, labels, fingerprint_of))
+  require if labels is some(given) { given.size == font.size }
+
+  found = timed(name, font, time_limit, () => {
+    grouping.group(font, labels, form => fingerprint_for(crowding, number_of(form)))
+  })
+
   check_groups(found.group_of, count)
 
   with_recipes = timed("{name}, finding {level.name} copies", font, copies_time_limit, () => {
-    copies.find(font, labels, level, fingerprint_of)
+    copies.find(font, labels, level, form => fingerprint_for(crowding, number_of(form)))
   })
 
   check_groups(with_recipes.grouping.group_of, count)
@@ -84,7 +90,7 @@ fn time_drawn_font(crowding: Crowding, order: Order, edit rng: random.Rng) {
     if is_labeled { labels[..] } else { none },
     count,
     level,
-    form => u64(fingerprint_for(crowding, number_of(form))),
+    crowding,
   )
 }
 
@@ -93,17 +99,17 @@ fn time_costly_comparisons(edit rng: random.Rng) {
   numbers = numbers_in(:shuffled, max_glyphs, edit rng)
 
   alike: List<Contours> = numbers.map(number => [line(99) + [on(number, 1)]])
-  time_font("alike until the last point", alike, none, max_glyphs, :in_place, _ => 0)
+  time_font("alike until the last point", alike, none, max_glyphs, :in_place, :all_equal)
 
   blanks = List.filled(max_glyphs, Contours())
   labels = numbers.map(number => List.filled(99, 0) + [number])
-  time_font("alike until a label's last number", blanks, labels, max_glyphs, :moved, _ => 0)
+  time_font("alike until a label's last number", blanks, labels, max_glyphs, :moved, :all_equal)
 
   // Comparing two glyphs mustn't read all of the larger one.
   var uneven: List<Contours> = numbers.map(number => [[on(0, 0), on(number, 1)]])
   uneven[0] = [[on(0, 0), on(numbers[0], 1)] + line(1_000_000)]
   uneven[1].append(List.filled(500_000, line(3)))
-  time_font("two huge among many small", uneven, none, max_glyphs, :in_place, _ => 0)
+  time_font("two huge among many small", uneven, none, max_glyphs, :in_place, :all_equal)
 }
 
 fn main() {
