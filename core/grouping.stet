@@ -1,8 +1,8 @@
 // Sorts glyphs into groups, with a hash table of the canonical forms that have been seen.
 
 import ./labeling { Label, has_count, label_at, same_label }
-import ./outline { Contours, form_decides_outline, same_outline }
 import ./lookup { Lookup }
+import ./outline { Contours, form_decides_outline, same_outline }
 
 // A glyph is named by its position in the input, and a group by its position in `groups`.
 pub data Grouping {
@@ -109,7 +109,7 @@ pub fn group_by_form(
   if lookup.is_complete { grouping } else { grouping.joined(ranks_of(forms, lookup.fingerprints)) }
 }
 
-// Gives each form a number, which only equal forms share.
+// Gives each form the place in sorted order of the first one that's equal to it.
 fn ranks_of(forms: [Form], fingerprints: [u64]) -> List<Int> {
   proved require fingerprints.size == forms.size
   claim result.size == forms.size and every rank in result { 0 <= rank < forms.size }
@@ -125,6 +125,7 @@ fn ranks_of(forms: [Form], fingerprints: [u64]) -> List<Int> {
   claim sorted_numbers.calls.size <= 1
 
   order = sorted_numbers(forms, fingerprints)
+  proof each_number_comes_once(order, forms.size)
   var ranks = List.filled(forms.size, 0)
   for at, number in order {
     invariant is_same_form.calls.size <= at
@@ -136,10 +137,10 @@ fn ranks_of(forms: [Form], fingerprints: [u64]) -> List<Int> {
     }
 
     proof if at > 0 { nothing_comes_between(forms, fingerprints, order, at) }
-    is_repeat = order.get(at - 1) is some(previous)
-      and fingerprints[previous] == fingerprints[number]
-      and is_same_form(forms[previous], forms[number])
-    ranks[number] = if is_repeat { ranks[order[at - 1]] } else { at }
+    ranks[number] = at
+    previous = order.get(at - 1) else continue
+    if fingerprints[previous] != fingerprints[number] { continue }
+    if is_same_form(forms[previous], forms[number]) { ranks[number] = ranks[previous] }
   }
 
   ranks
@@ -148,20 +149,24 @@ fn ranks_of(forms: [Form], fingerprints: [u64]) -> List<Int> {
 // Numbers the forms from 0, and sorts the numbers by fingerprint and then by form.
 fn sorted_numbers(forms: [Form], fingerprints: [u64]) -> List<Int> {
   proved require fingerprints.size == forms.size
-  claim result.size == forms.size and every number in result { 0 <= number < forms.size }
-  claim every number in 0..forms.size { result.has(number) }
-  claim result.all_distinct(number => number)
+  claim is_permutation(result, range_list(0, forms.size))
   claim result.sorted((a, b) => comes_before(forms, fingerprints, a, b))
   claim before is_earlier_form(a, b) { are_listed_alike(forms, fingerprints, a, b) }
 
   var numbers = List.filled_by(forms.size, number => number)
   prove numbers == range_list(0, forms.size)
-  numbers.sort_with((a, b) => {
-    if fingerprints[a] != fingerprints[b] { return fingerprints[a] < fingerprints[b] }
-    is_earlier_form(forms[a], forms[b])
-  })
-
+  proof order_is_valid(forms, fingerprints, numbers)
+  numbers.sort_with((a, b) => is_before(forms, fingerprints, a, b))
   numbers
+}
+
+fn is_before(forms: [Form], fingerprints: [u64], a: Int, b: Int) -> Bool {
+  require fingerprints.size == forms.size, 0 <= a < forms.size, 0 <= b < forms.size
+  claim result == comes_before(forms, fingerprints, a, b)
+  claim before is_earlier_form(x, y) { are_listed_alike(forms, fingerprints, x, y) }
+
+  if fingerprints[a] != fingerprints[b] { return fingerprints[a] < fingerprints[b] }
+  is_earlier_form(forms[a], forms[b])
 }
 
 // Comparisons are what colliding fingerprints cost. Make them all in these two, where claims can
@@ -184,7 +189,6 @@ fn Grouping.joined(self, ranks: [Int]) -> Grouping {
   var joined = Grouping { groups: [], group_of: [] }
   var numbers: List<Size?> = List.filled(ranks.size, none)  // The new group of each rank.
   for index, group in @group_of {
-    invariant is_partition(joined, index) and numbers.size == ranks.size
     invariant every done in 0..index { numbers[ranks[@group_of[done]]] == joined.group_of[done] }
     invariant every rank, number in numbers {
       if number is some(taken) {
@@ -219,6 +223,8 @@ spec fn are_same(forms: [Form], fingerprints: [u64], a: Int, b: Int) -> Bool {
 }
 
 spec fn comes_before(forms: [Form], fingerprints: [u64], a: Int, b: Int) -> Bool {
+  opaque
+
   0 <= a < forms.size
     and 0 <= b < forms.size
     and fingerprints.size == forms.size
@@ -227,6 +233,19 @@ spec fn comes_before(forms: [Form], fingerprints: [u64], a: Int, b: Int) -> Bool
     } else {
       forms[a] < forms[b]
     }
+}
+
+proof fn each_number_comes_once(order: [Int], count: Int) {
+  require count >= 0, is_permutation(order, range_list(0, count))
+  claim order.size == count and every number in order { 0 <= number < count }
+  claim every number in 0..count { order.has(number) }
+  claim order.all_distinct(number => number)
+}
+
+// A sort needs this. Without it, the prover only finds it by a long search.
+proof fn order_is_valid(forms: [Form], fingerprints: [u64], numbers: [Int]) {
+  require fingerprints.size == forms.size, every number in numbers { 0 <= number < forms.size }
+  claim is_strict_weak_order(numbers, (a, b) => comes_before(forms, fingerprints, a, b))
 }
 
 // In sorted order, equal forms are next to each other.
