@@ -189,6 +189,7 @@ fn Grouping.joined(self, ranks: [Int]) -> Grouping {
   var joined = Grouping { groups: [], group_of: [] }
   var numbers: List<Size?> = List.filled(ranks.size, none)  // The new group of each rank.
   for index, group in @group_of {
+    // Each glyph so far is in its rank's group, and no two ranks have the same one.
     invariant every done in 0..index { numbers[ranks[@group_of[done]]] == joined.group_of[done] }
     invariant every rank, number in numbers {
       if number is some(taken) {
