@@ -3,7 +3,7 @@
 
 import glyphdedup { Copies, Glyph, Grouping, Label, Level, Recipe, Source }
 import random
-import ./timing { max_glyphs, on, timed }
+import ./timing { copies_time_limit, max_glyphs, on, timed }
 
 const known_key_time_limit = 5s
 
@@ -92,7 +92,9 @@ fn time_font(name: Str, font: [Glyph], group_of: [Int], labels: [Label]? = none)
   if grouping != expected { fail WrongAnswer { font: name } }
 
   for level in Level.all {
-    copies = timed("{name}, finding {level.name} copies", font, known_key_time_limit, () => {
+    // Trying 16 poses takes seconds as a script is built, under any key.
+    limit = if level == :turned { copies_time_limit } else { known_key_time_limit }
+    copies = timed("{name}, finding {level.name} copies", font, limit, () => {
       given = labels else return glyphdedup.find_copies(font, level)
       glyphdedup.find_labeled_copies(font, given, level) catch _ { panic("each glyph has a label") }
     })
