@@ -21,7 +21,7 @@ Of `find_copies` and `follow_recipe`, where a glyph's contours are reversed all 
 Of both, with or without labels:
 
 10. Every glyph that I pass is in exactly one group.
-11. A crafted font can't crowd one bucket, or make a call take quadratic time in glyphs, contours, points or the numbers in its labels.
+11. No font can make a call take quadratic time in glyphs, contours, points or the numbers in its labels, even if its author knows the key and every fingerprint is equal. While the key is secret, a font can't crowd one bucket either. The groups and recipes are the same under every key. README.md says which parts of this are proved, and which are tested.
 
 Of `group_labeled_glyphs` and `find_labeled_copies`, which keep rules 4, 6 and 8, and rules 5 and 7 among glyphs whose labels are equal:
 

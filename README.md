@@ -111,6 +111,11 @@ fn main() {
 - Two glyphs share a group when they would without labels and their labels are equal. The answers have the same form and order, and each recipe starts from the first glyph of its own group.
 - `labels[i]` is the label of `glyphs[i]`. With too few or too many, the call fails with `WrongLabelCount { glyphs, labels }`, which has both counts.
 
+## If your random bytes are fixed
+You may fix your `Random`, or the system's random bytes, to make your builds repeatable. The groups and recipes are the same under every key. Someone who knows the key can give all of a font's glyphs one fingerprint, but that can't stall a call, which then sorts them in n log n time. A font of 65,535 such glyphs took 0.4 s, against about 0.1 s under a secret key. The answers and the number of tests for equality are [proved](#whats-proved), and the time is [only tested](#whats-only-tested).
+
+That's no help to a table of your own. If you key one by `glyph_fingerprint` or `contour_fingerprint`, keep its key secret.
+
 ## What's proved
 Of outlines that match:
 - Starting a contour at another point, or running it the other way, never changes its canonical form. A contour that's already canonical is left unchanged.
@@ -137,15 +142,16 @@ Of any font, even a crafted one:
 - Every call ends, and none panics, unless memory runs out.
 - To find a glyph's group, a call only compares it with glyphs in the same bucket. It picks the bucket by a hash, under a key that's made of 16 random bytes drawn in that call.
 - Glyphs that belong in different groups share a bucket only if SipHash collides or gives 0, as above. For copies and labels, that hash isn't `glyph_fingerprint`, which sees neither holes nor labels, and changes when a glyph is moved or turned.
+- Even if the key is known and every fingerprint is equal, a call tests at most two pairs of glyphs for equality for each glyph that you pass. It only compares them otherwise to sort them, which it does at most once.
 - Each search for a contour's canonical start reads at most three pairs of points for each point.
 
 The rules about several calls are in proved.stet, and the others are on the functions in glyphdedup.stet and core/.
 
 ## Where the proofs stop
 - **They don't show that glyphs that match look the same.** Composite glyphs and mixed kinds of curve can make them differ, and so can holes under `group_glyphs` and `group_labeled_glyphs`, as described above.
-- **They don't show that SipHash is hard to collide.** That a crafted font can't fill one bucket rests on that, and on the key being unpredictable and secret. The key comes from your program's `Random`, so don't provide a seeded one for fonts that you don't trust.
-- **They don't show that a call is fast.** They count only the comparisons that `is_same_form` makes in a bucket, and the points that a search for a start reads by `point_after`. They count no other work, such as sorting a glyph's contours, looking up a bucket, trying each turn or working out a recipe.
-- They take the claims of Stet's standard library as given, including that its SipHash follows its definition. The rules about copies, with or without labels, also rest on some that the library marks as assumed, and doesn't prove.
+- **They don't show that SipHash is hard to collide.** That a crafted font can't fill one bucket rests on that, and on the key, which comes from your program's `Random`, being unpredictable and secret. A full bucket only costs the one sort.
+- **They don't show that a call is fast.** They count only the tests that `is_same_form` makes, the calls that sort a font's glyphs, and the points that a search for a start reads by `point_after`. They count no other work, such as the comparisons inside that sort, which is Stet's own, or sorting a glyph's contours, looking up a bucket, trying each turn or working out a recipe.
+- They take the claims of Stet's standard library as given, including that its SipHash follows its definition. The rules about groups and copies also rest on some that the library marks as assumed, and doesn't prove.
 
 No rule is checked at run time.
 
@@ -155,5 +161,6 @@ No rule is checked at run time.
 - Which `Misfit` a refusal gives, the counts in a `WrongLabelCount`, and that a ring isn't a copy of its solid.
 - That fingerprints agree with another implementation of SipHash, that each byte of the key affects them, and that near-identical glyphs get different ones.
 - The time for a whole font. test/large_fonts.stet tries an ordinary font, twelve crafted ones and merged ones of 1.5 million glyphs, and test/large_labels.stet tries six more, with labels of up to a million numbers. They fail if grouping one or following its recipes takes 10 s of processor time, or finding its copies takes 30 s. On one core, grouping 65,535 glyphs with 6.5 million points took about 0.1 s, and the slowest crafted font, with 6 million, about 0.7 s. Finding turned copies tries 8 turns of each glyph in both directions, and took about 2 s and 7 s on those two.
+- That the time isn't quadratic when the key is known. test/known_key.stet fixes `Random`, and passes 65,535 glyphs that all have one fingerprint, in four orders, and with repeats and labels. It fails if a call takes 5 s, or 30 s for turned copies. test/chosen_fingerprints.stet picks the fingerprints itself, so that they collide at every level or land together in the table, for fonts of up to 600,000 glyphs in six orders. Its slowest call took about 1.5 s.
 
-Memory isn't proved or tested. Grouping keeps one copy of each distinct outline while it runs, and so does `find_copies`. With labels, they keep an outline and a label for each group.
+Memory isn't proved or tested. Grouping keeps one copy of each distinct outline while it runs, and so does `find_copies`. With labels, they keep an outline and a label for each group. Their table takes up to 16 bytes for each glyph. A font that's crafted against a known key can make them keep an outline and a label for every glyph.
