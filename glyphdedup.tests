@@ -4,6 +4,59 @@ import ./core/samples {
   off, on, random_copy, recipe_of, restarted, scrambled, similar_labels, symmetric_glyph,
 }
 
+// ---- Sample glyphs, and a check that the tests share ----
+
+fn square(left: i32, side: i32) -> Contour {
+  [on(left, left), on(left, left + side), on(left + side, left + side), on(left + side, left)]
+}
+
+// The inner contour runs against the outer one, which makes it a hole.
+fn ring() -> Glyph {
+  [square(0, 90), [on(30, 30), on(60, 30), on(60, 60), on(30, 60)]]
+}
+
+// The ring with only its inner contour reversed.
+fn solid() -> Glyph { [ring()[0], ring()[1].reversed()] }
+
+// The last is the ring with both contours reversed and swapped, so it still has its hole.
+fn solid_and_two_rings() -> List<Glyph> {
+  [solid(), ring(), ring().reversed().map(points => points.reversed())]
+}
+
+// One triangle, and then the same one moved, mirrored and rotated.
+fn four_triangles() -> List<Glyph> {
+  [
+    [[on(0, 0), on(40, 0), on(0, 30)]],
+    [[on(140, 5), on(100, 35), on(100, 5)]],
+    [[on(50, 0), on(50, 30), on(10, 0)]],
+    [[on(0, 0), on(0, 40), on(-30, 0)]],
+  ]
+}
+
+// Finds copies, and checks what's expected of every answer.
+fn checked_copies(glyphs: [Glyph], level: Level, labels: [Label]? = none) -> Copies {
+  found = if labels is some(given) {
+    find_labeled_copies(glyphs, given, level)
+  } else {
+    find_copies(glyphs, level)
+  }
+
+  expect found.recipes.size == glyphs.size and found.grouping.group_of.size == glyphs.size
+  for number, members in found.grouping.groups {
+    kept = glyphs[members[0]]
+    in_order = List.filled_by(kept.size, contour => (contour, 0))
+    expect found.recipes[members[0]] == recipe_of(0, (0, 0), :forward, in_order)
+    for index in members {
+      expect found.grouping.group_of[index] == number
+      expect follow_recipe(found.recipes[index], kept) == glyphs[index]
+    }
+  }
+
+  found
+}
+
+// ---- Canonical forms and fingerprints ----
+
 test "all the spellings of a contour have one fingerprint" (points: Contour) {
   key = new_run_key()
   expected = contour_fingerprint(key, points)
@@ -28,13 +81,27 @@ test "a fingerprint is the SipHash of the canonical form, under the bytes that w
   expect glyph_fingerprint(key, [arch, [], [off(7, 7)]]) == 0x35a7_e22c_5dff_8ace
 }
 
-fn square(left: i32, side: i32) -> Contour {
-  [on(left, left), on(left, left + side), on(left + side, left + side), on(left + side, left)]
+// ---- Keys ----
+
+test "each call draws a key of its own" {
+  font: List<Glyph> = [[square(0, 9)]]
+  for _ in 0..2 { _ = group_glyphs(font) }
+  expect Random.bytes.calls.size == 2
+
+  for _ in 0..2 { _ = find_copies(font, :moved) }
+  expect Random.bytes.calls.size == 4
+
+  for _ in 0..2 { _ = group_labeled_glyphs([[]], [[651]]) }
+  expect Random.bytes.calls.size == 6
+
+  for _ in 0..2 { _ = find_labeled_copies([[]], [[651]], :moved) }
+  expect Random.bytes.calls.size == 8
 }
 
+// ---- Grouping by outline ----
+
 test "glyphs that are stored differently are merged, and the others aren't" {
-  outer = square(0, 90)
-  inner = square(30, 30).reversed()
+  (outer, inner) = (ring()[0], ring()[1])
   grouping = group_glyphs([
     [outer, inner],
     [outer],
@@ -77,9 +144,7 @@ test "coordinates at the ends of their range are told apart" {
 
 // The owner chose to keep this. Those who care about holes have `find_copies`.
 test "reversing only a glyph's inner contour doesn't keep it out of the group" {
-  ring: Glyph = [square(0, 90), square(30, 30).reversed()]
-  solid: Glyph = [square(0, 90), square(30, 30)]
-  expect group_glyphs([ring, solid]).groups == [[0, 1]]
+  expect group_glyphs([ring(), solid()]).groups == [[0, 1]]
 }
 
 test "a font is grouped as the model groups it" (
@@ -104,48 +169,10 @@ test "a font is grouped as the model groups it" (
   expect group_labeled_glyphs(glyphs, labels).groups == plain_groups(glyphs, labels)
 }
 
-test "each call draws a key of its own" {
-  _ = group_glyphs([[square(0, 9)]])
-  _ = group_glyphs([[square(0, 9)]])
-  expect Random.bytes.calls.size == 2
-}
-
-test "each search for copies draws a key of its own" {
-  _ = find_copies([[square(0, 9)]], :moved)
-  _ = find_copies([[square(0, 9)]], :moved)
-  expect Random.bytes.calls.size == 2
-}
-
-// Finds copies, and checks what's expected of every answer.
-fn checked_copies(glyphs: [Glyph], level: Level, labels: [Label]? = none) -> Copies {
-  found = if labels is some(given) {
-    find_labeled_copies(glyphs, given, level)
-  } else {
-    find_copies(glyphs, level)
-  }
-
-  expect found.recipes.size == glyphs.size and found.grouping.group_of.size == glyphs.size
-  for number, members in found.grouping.groups {
-    kept = glyphs[members[0]]
-    in_order = List.filled_by(kept.size, contour => (contour, 0))
-    expect found.recipes[members[0]] == recipe_of(0, (0, 0), :forward, in_order)
-    for index in members {
-      expect found.grouping.group_of[index] == number
-      expect follow_recipe(found.recipes[index], kept) == glyphs[index]
-    }
-  }
-
-  found
-}
+// ---- Finding copies ----
 
 test "each level finds more copies than the last" {
-  font: List<Glyph> = [
-    [[on(0, 0), on(40, 0), on(0, 30)]],
-    [[on(140, 5), on(100, 35), on(100, 5)]],
-    [[on(50, 0), on(50, 30), on(10, 0)]],
-    [[on(0, 0), on(0, 40), on(-30, 0)]],
-  ]
-
+  font = four_triangles()
   expect checked_copies(font, :in_place).grouping.groups == [[0], [1], [2], [3]]
   expect checked_copies(font, :moved).grouping.groups == [[0, 1], [2], [3]]
 
@@ -157,46 +184,11 @@ test "each level finds more copies than the last" {
 }
 
 test "a ring isn't a copy of the solid that has the same contours" {
-  font: List<Glyph> = [
-    [
-      [on(0, 0), on(0, 90), on(90, 90), on(90, 0)],
-      [on(30, 60), on(60, 60), on(60, 30), on(30, 30)],
-    ],
-    [
-      [on(0, 0), on(0, 90), on(90, 90), on(90, 0)],
-      [on(30, 30), on(60, 30), on(60, 60), on(30, 60)],
-    ],
-    [
-      [on(30, 60), on(60, 60), on(60, 30), on(30, 30)],
-      [on(90, 0), on(90, 90), on(0, 90), on(0, 0)],
-    ],
-  ]
-
+  font = solid_and_two_rings()
   found = checked_copies(font, each(Level.all))
   expect found.grouping.groups == [[0], [1, 2]]
   expect found.recipes[2] == recipe_of(0, (0, 0), :backward, [(1, 3), (0, 3)])
   expect group_glyphs(font).groups == [[0, 1, 2]]
-}
-
-test "a tie between turns goes to the lowest, even if that's backward" {
-  font: List<Glyph> = [
-    [[on(0, 0), on(20, 0), on(20, 10), on(0, 10)]],
-    [[on(25, 0), on(5, 0), on(5, 10), on(25, 10)]],
-    [[on(0, 0), on(10, 0), on(10, 20), on(0, 20)]],
-  ]
-
-  found = checked_copies(font, :turned)
-  expect found.grouping.groups == [[0, 1, 2]]
-  expect found.recipes[1] == recipe_of(0, (5, 0), :backward, [(0, 1)])
-  expect found.recipes[2] == recipe_of(4, (0, 0), :backward, [(0, 0)])
-}
-
-test "a tie between sources goes to the lowest unused contour, and its lowest start" {
-  (a, b, dot) = (on(0, 0), on(5, 5), on(9, 9))
-  font: List<Glyph> = [[[a, b, a, b], [dot], [a, b, a, b]], [[dot], [b, a, b, a], [a, b, a, b]]]
-  found = checked_copies(font, :in_place)
-  expect found.grouping.groups == [[0, 1]]
-  expect found.recipes[1] == recipe_of(0, (0, 0), :forward, [(1, 0), (0, 1), (2, 0)])
 }
 
 test "moving one contour, changing a flag or scaling doesn't make a copy" {
@@ -240,6 +232,31 @@ test "a font with no glyphs has no copies" {
     == Copies { grouping: Grouping { groups: [], group_of: [] }, recipes: [] }
 }
 
+// ---- Choosing and following recipes ----
+
+test "a tie between turns goes to the lowest, even if that's backward" {
+  font: List<Glyph> = [
+    [[on(0, 0), on(20, 0), on(20, 10), on(0, 10)]],
+    [[on(25, 0), on(5, 0), on(5, 10), on(25, 10)]],
+    [[on(0, 0), on(10, 0), on(10, 20), on(0, 20)]],
+  ]
+
+  found = checked_copies(font, :turned)
+  expect found.grouping.groups == [[0, 1, 2]]
+  expect found.recipes[1] == recipe_of(0, (5, 0), :backward, [(0, 1)])
+  expect found.recipes[2] == recipe_of(4, (0, 0), :backward, [(0, 0)])
+}
+
+test "a tie between sources goes to the lowest unused contour, and its lowest start" {
+  (a, b, dot) = (on(0, 0), on(5, 5), on(9, 9))
+  font: List<Glyph> = [[[a, b, a, b], [dot], [a, b, a, b]], [[dot], [b, a, b, a], [a, b, a, b]]]
+  found = checked_copies(font, :in_place)
+  expect found.grouping.groups == [[0, 1]]
+  expect found.recipes[1] == recipe_of(0, (0, 0), :forward, [(1, 0), (0, 1), (2, 0)])
+}
+
+// ---- Labels ----
+
 test "spaces of different widths are kept apart" {
   font: List<Glyph> = [[], [], [], []]
   labels: List<Label> = [[651], [1024], [651], [2048]]
@@ -271,13 +288,7 @@ test "both the outline and the label have to agree" {
 }
 
 test "a recipe starts from the kept glyph that has its own label" {
-  font: List<Glyph> = [
-    [[on(0, 0), on(40, 0), on(0, 30)]],
-    [[on(140, 5), on(100, 35), on(100, 5)]],
-    [[on(50, 0), on(50, 30), on(10, 0)]],
-    [[on(0, 0), on(0, 40), on(-30, 0)]],
-  ]
-
+  font = four_triangles()
   labels: List<Label> = [[500], [600], [500], [600]]
   expect checked_copies(font, :moved, labels).grouping.groups == [[0], [1], [2], [3]]
 
@@ -297,12 +308,7 @@ test "labels are equal when they have the same numbers in the same order" {
 }
 
 test "one label for all leaves a ring and its solid as they were" {
-  font: List<Glyph> = [
-    [square(0, 90), [on(30, 60), on(60, 60), on(60, 30), on(30, 30)]],
-    [square(0, 90), [on(30, 30), on(60, 30), on(60, 60), on(30, 60)]],
-    [[on(30, 60), on(60, 60), on(60, 30), on(30, 30)], square(0, 90).reversed()],
-  ]
-
+  font = solid_and_two_rings()
   labels: List<Label> = List.filled(3, [90, -5])
   expect group_labeled_glyphs(font, labels).groups == [[0, 1, 2]]
 
@@ -333,10 +339,4 @@ test "too few or too many labels are refused" {
   refusal = WrongLabelCount { glyphs: glyph_count, labels: label_count }
   expect group_labeled_glyphs(font, labels) fails refusal
   expect find_labeled_copies(font, labels, each(Level.all)) fails refusal
-}
-
-test "each call with labels draws a key of its own" {
-  for _ in 0..2 { _ = group_labeled_glyphs([[]], [[651]]) }
-  for _ in 0..2 { _ = find_labeled_copies([[]], [[651]], :moved) }
-  expect Random.bytes.calls.size == 4
 }
