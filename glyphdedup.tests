@@ -4,7 +4,7 @@ import ./core/samples {
   off, on, random_copy, recipe_of, restarted, scrambled, similar_labels, symmetric_glyph,
 }
 
-// ---- Sample glyphs, and a check that the tests share ----
+// ---- Sample glyphs and helpers ----
 
 fn square(left: i32, side: i32) -> Contour {
   [on(left, left), on(left, left + side), on(left + side, left + side), on(left + side, left)]
@@ -33,6 +33,9 @@ fn four_triangles() -> List<Glyph> {
   ]
 }
 
+// Makes the next key from the bytes 0 to 15.
+fn fix_next_key() { Random.bytes.answer_next(List.filled_by(16, at => u8(at))) }
+
 // Finds copies, and checks what's expected of every answer.
 fn checked_copies(glyphs: [Glyph], level: Level, labels: [Label]? = none) -> Copies {
   found = if labels is some(given) {
@@ -57,6 +60,12 @@ fn checked_copies(glyphs: [Glyph], level: Level, labels: [Label]? = none) -> Cop
 
 // ---- Canonical forms and fingerprints ----
 
+test "a canonical glyph has its contours restarted, and sorted by size and then by their points" {
+  glyph: Glyph = [[on(5, 5), on(0, 0), off(0, 0)], [on(7, 1), on(-2, 9)], [], [on(3, 3), on(-2, 9)]]
+  expect canonical_glyph(glyph)
+    == [[], [on(-2, 9), on(3, 3)], [on(-2, 9), on(7, 1)], [off(0, 0), on(0, 0), on(5, 5)]]
+}
+
 test "all the spellings of a contour have one fingerprint" (points: Contour) {
   key = new_run_key()
   expected = contour_fingerprint(key, points)
@@ -74,11 +83,21 @@ test "how a glyph is stored doesn't change its fingerprint" (glyph: Glyph, seed:
 
 // The expected values came from another implementation of SipHash-1-3.
 test "a fingerprint is the SipHash of the canonical form, under the bytes that were drawn" {
-  Random.bytes.answer_next(List.filled_by(16, at => u8(at)))
+  fix_next_key()
   key = new_run_key()
   arch: Contour = [off(50, 90), on(-5, 0), on(100, 0)]
   expect contour_fingerprint(key, arch) == 0xdb45_9fbb_f3ee_69a5
   expect glyph_fingerprint(key, [arch, [], [off(7, 7)]]) == 0x35a7_e22c_5dff_8ace
+}
+
+test "the smallest glyphs have these fingerprints" {
+  fix_next_key()
+  key = new_run_key()
+  expect glyph_fingerprint(key, []) == 0
+  expect glyph_fingerprint(key, [[]]) == 6681494030261746940
+  expect glyph_fingerprint(key, [[], []]) == 1465564037461693077
+  expect contour_fingerprint(key, [on(3, 4)]) == 4091892828610367589
+  expect glyph_fingerprint(key, [[on(3, 4)]]) == 4091892828610367589
 }
 
 // ---- Keys ----
@@ -96,6 +115,26 @@ test "each call draws a key of its own" {
 
   for _ in 0..2 { _ = find_labeled_copies([[]], [[651]], :moved) }
   expect Random.bytes.calls.size == 8
+}
+
+// Under a known key, these all want one slot of the table, and are too many for its run.
+test "real fingerprints that differ but crowd together don't split a group" {
+  fix_next_key()
+  key = new_run_key()
+  var xs = List<i32>(), next: i32 = 0
+  while xs.size < 200 {
+    if glyph_fingerprint(key, [[on(next, 0)]]) % 1024 == 0 { xs.push(next) }
+    next += 1
+  }
+
+  expect xs[..3] == [1526, 1845, 1920] and xs.last() == 208_129
+
+  font: List<Glyph> = (xs + xs.reversed()).map(x => [[on(x, 0)]])
+  expected: List<List<Int>> = List.filled_by(200, index => [index, 399 - index])
+  fix_next_key()
+  expect group_glyphs(font).groups == expected
+  fix_next_key()
+  expect checked_copies(font, :in_place).grouping.groups == expected
 }
 
 // ---- Grouping by outline ----
@@ -183,6 +222,27 @@ test "each level finds more copies than the last" {
   expect found.recipes[3] == recipe_of(5, (0, 0), :forward, [(0, 0)])
 }
 
+test "every turn is found" {
+  font: List<Glyph> = [
+    [[on(1, 2), on(7, 2), off(1, 5)]],
+    [[on(-1, 2), on(-7, 2), off(-1, 5)]],
+    [[on(1, -2), on(7, -2), off(1, -5)]],
+    [[on(-1, -2), on(-7, -2), off(-1, -5)]],
+    [[on(2, 1), on(2, 7), off(5, 1)]],
+    [[on(-2, 1), on(-2, 7), off(-5, 1)]],
+    [[on(2, -1), on(2, -7), off(5, -1)]],
+    [[on(-2, -1), on(-2, -7), off(-5, -1)]],
+  ]
+
+  found = checked_copies(font, :turned)
+  expect found.grouping.groups == [[0, 1, 2, 3, 4, 5, 6, 7]]
+  for turn in 0..8 {
+    expect found.recipes[turn] == recipe_of(turn, (0, 0), :forward, [(0, 0)])
+  }
+
+  expect checked_copies(font, :moved).grouping.groups == [[0], [1], [2], [3], [4], [5], [6], [7]]
+}
+
 test "a ring isn't a copy of the solid that has the same contours" {
   font = solid_and_two_rings()
   found = checked_copies(font, each(Level.all))
@@ -227,6 +287,20 @@ test "glyphs with one point or none have recipes too" {
     == recipe_of(0, (0, 0), :forward, [(0, 0), (1, 0)])
 }
 
+test "an empty contour beside a drawn one counts, and has a source of its own" {
+  font: List<Glyph> = [
+    [[], [on(1, 2), off(3, 7)]],
+    [[off(13, 7), on(11, 2)], []],
+    [[on(1, 2), off(3, 7)]],
+  ]
+
+  expect checked_copies(font, :in_place).grouping.groups == [[0], [1], [2]]
+
+  found = checked_copies(font, each(:moved, :turned))
+  expect found.grouping.groups == [[0, 1], [2]]
+  expect found.recipes[1] == recipe_of(0, (10, 0), :forward, [(1, 1), (0, 0)])
+}
+
 test "a font with no glyphs has no copies" {
   expect find_copies([], each(Level.all))
     == Copies { grouping: Grouping { groups: [], group_of: [] }, recipes: [] }
@@ -253,6 +327,20 @@ test "a tie between sources goes to the lowest unused contour, and its lowest st
   found = checked_copies(font, :in_place)
   expect found.grouping.groups == [[0, 1]]
   expect found.recipes[1] == recipe_of(0, (0, 0), :forward, [(1, 0), (0, 1), (2, 0)])
+}
+
+test "a refusal gives the wrong number of sources, or else the first source with a fault" {
+  glyph: Glyph = [[on(0, 0)], [on(2147483647, 0), on(0, 0)]]
+  (sources, expected): (List<(Int, Int)>, Misfit) = each(
+    ([(1, 0), (5, 0)], :point_out_of_range(0)),
+    ([(0, 0), (1, 0)], :point_out_of_range(1)),
+    ([(0, 0), (1, 2)], :no_such_start(1)),
+    ([(0, 0), (0, 9)], :contour_used_twice(1)),
+    ([(5, 0)], :wrong_source_count),
+  )
+
+  expect follow_recipe(recipe_of(0, (1, 0), :forward, sources), glyph) fails misfit
+    and misfit == expected
 }
 
 // ---- Labels ----
@@ -297,6 +385,16 @@ test "a recipe starts from the kept glyph that has its own label" {
   expect found.recipes[1] == recipe_of(0, (0, 0), :forward, [(0, 0)])
   expect found.recipes[2] == recipe_of(1, (50, 0), :backward, [(0, 0)])
   expect found.recipes[3] == recipe_of(5, (5, -100), :forward, [(0, 2)])
+}
+
+test "a label isn't mirrored with its glyph" {
+  right: Glyph = [[on(1, 0), off(4, 0)]]
+  left: Glyph = [[on(-1, 0), off(-4, 0)]]
+  (low, high) = (Int.min_value(), Int.max_value())
+  labels: List<Label> = [[5, low], [-5, low], [5, high], [5, low]]
+  found = checked_copies([right, left, right, left], :turned, labels)
+  expect found.grouping.groups == [[0, 3], [1], [2]]
+  expect found.recipes[3] == recipe_of(1, (0, 0), :forward, [(0, 0)])
 }
 
 test "labels are equal when they have the same numbers in the same order" {
