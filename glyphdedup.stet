@@ -11,13 +11,13 @@ import ./core/copies
 import ./core/fingerprint
 import ./core/grouping
 import ./core/labeling
-import ./core/order
 import ./core/outline
 import ./core/pose
 import ./core/recipe { can_follow, follow, makes }
+import ./core/shape
 
 // Has the fields `x: i32`, `y: i32` and `on_curve: Bool`.
-pub type Point = order.Point
+pub type Point = shape.Point
 
 // A closed loop, whose last point is joined to its first.
 pub type Contour = List<Point>

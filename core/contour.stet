@@ -1,11 +1,12 @@
 // A contour's canonical form, which is the least of all the ways to store its loop of points.
 
-import ./order { Point, is_before, precedes }
+import ./order { is_before, precedes }
 import ./rotation { first_least_start, least_start, rotated, rotations_add, wrapped }
+import ./shape { Contour, Point }
 
 part contour_proofs
 
-pub fn canonicalize(points: [Point]) -> List<Point> {
+pub fn canonicalize(points: [Point]) -> Contour {
   claim result == canonical(points)
   claim rotation.point_after.calls.size <= 12 * points.size  // That's one search in each direction.
 
@@ -23,7 +24,7 @@ pub fn canonicalize(points: [Point]) -> List<Point> {
 }
 
 // Starts a contour where that puts it first in order, and keeps its direction.
-pub fn rotate_to_least(edit points: List<Point>) {
+pub fn rotate_to_least(edit points: Contour) {
   claim points == least_rotation(old points)
 
   start = sole_least_point(points) else least_start(points)
@@ -31,7 +32,7 @@ pub fn rotate_to_least(edit points: List<Point>) {
   points.rotate_left(start)
 }
 
-fn search_both_ways(points: [Point]) -> List<Point> {
+fn search_both_ways(points: [Point]) -> Contour {
   claim result == canonical(points)
 
   var forward = copy points, backward = points.reversed()
@@ -61,11 +62,11 @@ fn sole_least_point(points: [Point]) -> Size? {
 // Packs x and y into one number that sorts as they do, so that comparing takes no branch.
 fn position(point: Point) -> Int { Int(point.x) * (1 << 32) + (Int(point.y) + (1 << 31)) }
 
-fn cut_at(points: [Point], start: Size) -> List<Point> {
+fn cut_at(points: [Point], start: Size) -> Contour {
   require start <= points.size
   claim result == rotated(points, start)
 
-  var moved = List<Point>()
+  var moved = Contour()
   moved.reserve(points.size)
   moved.extend(points[start..])
   moved.extend(points[..start])
@@ -84,13 +85,13 @@ pub spec fn is_rotation(a: [Point], b: [Point]) -> Bool {
 }
 
 // The plain version of `canonicalize`.
-pub spec fn canonical(points: [Point]) -> List<Point> {
+pub spec fn canonical(points: [Point]) -> Contour {
   forward = least_rotation(points)
   backward = least_rotation(points.reversed())
   if precedes(backward, forward) { backward } else { forward }
 }
 
-pub spec fn least_rotation(points: [Point]) -> List<Point> {
+pub spec fn least_rotation(points: [Point]) -> Contour {
   rotated(points, first_least_start(points, points.size))
 }
 

@@ -21,7 +21,7 @@ test "every small contour gets the least of its spellings" {
   for points in small_contours(7) { expect canonicalize(points) == spellings(points).min() }
 }
 
-test "all the spellings of a contour get the same form" (points: List<Point>) {
+test "all the spellings of a contour get the same form" (points: Contour) {
   all = spellings(points)
   least = all.min()
   for spelling in all { expect canonicalize(spelling) == least }

@@ -3,11 +3,11 @@
 import ./grouping { Form, Grouping, group_by_form, is_partition }
 import ./labeling { Label, has_count, same_label }
 import ./matching { least_form_decides_copy, recipe_between }
-import ./outline { Contours }
 import ./pose {
   Level, is_at_level, is_copy, least_among, least_form, pose_count, same_least_has_matching_pose,
 }
 import ./recipe { Recipe, Source, makes }
+import ./shape { Glyph }
 
 pub data Copies {
   // The first glyph of each group is the one that's kept.
@@ -17,7 +17,7 @@ pub data Copies {
 }
 
 pub fn find(
-  glyphs: [Contours],
+  glyphs: [Glyph],
   labels: [Label]?,
   level: Level,
   fingerprint_of: pure fn(Form) -> u64,
@@ -71,7 +71,7 @@ pub fn find(
 }
 
 // Most glyphs are kept, and this saves searching for their recipes.
-fn unchanged(glyph: Contours) -> Recipe {
+fn unchanged(glyph: Glyph) -> Recipe {
   claim is_at_level(result, :in_place) and makes(result, glyph, glyph)
 
   sources = List.filled_by(glyph.size, contour => Source { contour, start: 0 })
@@ -83,7 +83,7 @@ fn unchanged(glyph: Contours) -> Recipe {
 // Two glyphs share a group exactly when one is a copy of the other and they have the same label.
 pub spec fn matches_copies(
   found: Grouping,
-  glyphs: [Contours],
+  glyphs: [Glyph],
   labels: [Label]?,
   level: Level,
 ) -> Bool {
@@ -96,7 +96,7 @@ pub spec fn matches_copies(
 }
 
 // Each glyph has a recipe at this level, which makes it from its group's kept glyph.
-pub spec fn rebuilds_all(copies: Copies, glyphs: [Contours], level: Level) -> Bool {
+pub spec fn rebuilds_all(copies: Copies, glyphs: [Glyph], level: Level) -> Bool {
   copies.recipes.size == glyphs.size and every index, recipe in copies.recipes {
     kept = kept_for(copies.grouping, index)
     0 <= kept < glyphs.size
@@ -107,19 +107,13 @@ pub spec fn rebuilds_all(copies: Copies, glyphs: [Contours], level: Level) -> Bo
 
 // Each recipe is settled by its glyph, its group's kept glyph and the level, so labels and
 // fingerprints have no say in it.
-pub spec fn has_preferred_recipes(copies: Copies, glyphs: [Contours], level: Level) -> Bool {
+pub spec fn has_preferred_recipes(copies: Copies, glyphs: [Glyph], level: Level) -> Bool {
   copies.recipes.size == glyphs.size and every index, recipe in copies.recipes {
     is_preferred(recipe, glyphs, kept_for(copies.grouping, index), index, level)
   }
 }
 
-spec fn is_preferred(
-  recipe: Recipe,
-  glyphs: [Contours],
-  kept: Int,
-  index: Int,
-  level: Level,
-) -> Bool {
+spec fn is_preferred(recipe: Recipe, glyphs: [Glyph], kept: Int, index: Int, level: Level) -> Bool {
   0 <= kept < glyphs.size
     and 0 <= index < glyphs.size
     and if kept == index {

@@ -4,7 +4,7 @@ import ./recipe { follow }
 import ./samples { random_copy, similar_labels, symmetric_glyph }
 
 // Has some copies of each outline at every level, so that a lower level has near misses.
-fn font_of(outlines: [Contours], edit rng: random.Rng) -> List<Contours> {
+fn font_of(outlines: [Glyph], edit rng: random.Rng) -> List<Glyph> {
   var glyphs = copy outlines
   for glyph in outlines {
     for level in Level.all { glyphs.push(random_copy(glyph, level, edit rng)) }
@@ -35,7 +35,7 @@ test "a labeled font gets the model's answer, even if every fingerprint collides
 }
 
 test "a font gets the model's answer, and each recipe gives back its glyph" (
-  outlines: [Contours; 3],
+  outlines: [Glyph; 3],
   level: Level,
   seed: u32,
 ) {

@@ -3,17 +3,14 @@
 
 import ./copies { Copies }
 import ./grouping { Grouping }
+import ./labeling { Label }
 import ./model { labels_agree }
-import ./order { Point }
 import ./pose { Level }
 import ./recipe { Direction, Recipe, Source }
+import ./shape { Glyph, Point }
 
 // Tries to make each glyph from the first of every group so far, and then from itself.
-pub fn plain_copies(
-  glyphs: [List<List<Point>>],
-  level: Level,
-  labels: [List<Int>]? = none,
-) -> Copies {
+pub fn plain_copies(glyphs: [Glyph], level: Level, labels: [Label]? = none) -> Copies {
   var groups = List<List<Int>>(), group_of = List<Int>(), recipes = List<Recipe>()
   for index, glyph in glyphs {
     found = groups.find_where(members => {
@@ -32,7 +29,7 @@ pub fn plain_copies(
 }
 
 // The preferred recipe that makes `made` from `kept`, if there's any.
-pub fn plain_recipe(kept: [List<Point>], made: [List<Point>], level: Level) -> Recipe? {
+pub fn plain_recipe(kept: Glyph, made: Glyph, level: Level) -> Recipe? {
   if kept.size != made.size { return none }
   for turn in 0..if level == :turned { 8 } else { 1 } {
     for direction in [Direction.forward, Direction.backward] {
@@ -48,12 +45,7 @@ pub fn plain_recipe(kept: [List<Point>], made: [List<Point>], level: Level) -> R
 }
 
 // The first point that's made has to come from one of the kept glyph's points.
-fn possible_offsets(
-  kept: [List<Point>],
-  made: [List<Point>],
-  level: Level,
-  turn: Int,
-) -> List<(Int, Int)> {
+fn possible_offsets(kept: Glyph, made: Glyph, level: Level, turn: Int) -> List<(Int, Int)> {
   if level == :in_place { return [(0, 0)] }
   first = made.first_where(points => not points.is_empty()) else return [(0, 0)]
   kept.flat_map(points => points.map(point => {
@@ -62,12 +54,12 @@ fn possible_offsets(
   }))
 }
 
-fn completed(take recipe: Recipe, kept: [List<Point>], made: [List<Point>]) -> Recipe? {
+fn completed(take recipe: Recipe, kept: Glyph, made: Glyph) -> Recipe? {
   for wanted in made { recipe.sources.push(try lowest_source(recipe, kept, wanted)) }
   recipe
 }
 
-fn lowest_source(recipe: Recipe, kept: [List<Point>], wanted: [Point]) -> Source? {
+fn lowest_source(recipe: Recipe, kept: Glyph, wanted: [Point]) -> Source? {
   for contour, points in kept {
     if points.size != wanted.size or recipe.sources.any(used => used.contour == contour) {
       continue

@@ -1,7 +1,8 @@
 // Keyed hashes of canonical forms, and of their labels.
 
 import siphash { siphash13, siphash_with_prefix_spec }
-import ./order { Point }
+import ./labeling { Label }
+import ./shape { Glyph, Point }
 
 const point_size = 9
 const number_size = 8
@@ -24,7 +25,7 @@ pub fn of_contour(key: RunKey, points: [Point]) -> u64 {
 
 // Each contour is hashed along with the hash of those before it. A sum or an xor wouldn't do, as
 // repeated contours would then cancel out or wrap around under every key.
-pub fn of_glyph(key: RunKey, form: [List<Point>]) -> u64 {
+pub fn of_glyph(key: RunKey, form: Glyph) -> u64 {
   claim result == glyph_hash(key, form)
 
   var hash: u64 = 0
@@ -33,7 +34,7 @@ pub fn of_glyph(key: RunKey, form: [List<Point>]) -> u64 {
 }
 
 // The label has to count, or glyphs with one outline and many labels would share a bucket.
-pub fn of_labeled(key: RunKey, form: [List<Point>], label: [Int]) -> u64 {
+pub fn of_labeled(key: RunKey, form: Glyph, label: Label) -> u64 {
   claim result == labeled_hash(key, form, label)
 
   siphash13(key.bytes, of_glyph(key, form), encode_label(label))
@@ -56,7 +57,7 @@ fn encode(points: [Point]) -> List<u8> {
   bytes
 }
 
-fn encode_label(label: [Int]) -> List<u8> {
+fn encode_label(label: Label) -> List<u8> {
   claim result == encoded_label(label)
 
   var bytes = List.filled(label.size * number_size, u8(0))
@@ -70,7 +71,7 @@ fn encode_label(label: [Int]) -> List<u8> {
 pub spec fn is_made_of(key: RunKey, bytes: [u8]) -> Bool { key.bytes[..] == bytes }
 
 // The plain version of `of_glyph`.
-pub spec fn glyph_hash(key: RunKey, form: [List<Point>]) -> u64 {
+pub spec fn glyph_hash(key: RunKey, form: Glyph) -> u64 {
   last = form.last() else return 0
   contour_hash(key, glyph_hash(key, form[..form.size - 1]), last)
 }
@@ -83,7 +84,7 @@ pub spec fn contour_hash(key: RunKey, so_far: u64, points: [Point]) -> u64 {
 // Whether hashing these two forms runs into a weakness of SipHash itself: two different inputs
 // with the same output, or an output of 0, which is what a glyph's hash starts from. Finding either
 // without the key is what SipHash is designed to prevent.
-pub spec fn siphash_collides(key: RunKey, a: [List<Point>], b: [List<Point>]) -> Bool {
+pub spec fn siphash_collides(key: RunKey, a: Glyph, b: Glyph) -> Bool {
   (any i in 0..a.size {
     any j in 0..b.size { steps_collide(key, a, i, b, j) }
   })
@@ -91,7 +92,7 @@ pub spec fn siphash_collides(key: RunKey, a: [List<Point>], b: [List<Point>]) ->
     or (any j in 0..b.size { step_output(key, b, j) == 0 })
 }
 
-spec fn steps_collide(key: RunKey, a: [List<Point>], i: Int, b: [List<Point>], j: Int) -> Bool {
+spec fn steps_collide(key: RunKey, a: Glyph, i: Int, b: Glyph, j: Int) -> Bool {
   require 0 <= i < a.size, 0 <= j < b.size
 
   (glyph_hash(key, a[..i]) != glyph_hash(key, b[..j]) or encoded(a[i]) != encoded(b[j]))
@@ -100,13 +101,13 @@ spec fn steps_collide(key: RunKey, a: [List<Point>], i: Int, b: [List<Point>], j
 
 // This names SipHash, and not `contour_hash`, so that a weaker hash there can't count as a
 // collision.
-spec fn step_output(key: RunKey, form: [List<Point>], at: Int) -> u64 {
+spec fn step_output(key: RunKey, form: Glyph, at: Int) -> u64 {
   require 0 <= at < form.size
 
   siphash_with_prefix_spec(key.bytes[..], glyph_hash(key, form[..at]), encoded(form[at]), 1, 3)
 }
 
-pub proof fn only_siphash_can_collide(key: RunKey, a: [List<Point>], b: [List<Point>]) {
+pub proof fn only_siphash_can_collide(key: RunKey, a: Glyph, b: Glyph) {
   require a != b, glyph_hash(key, a) == glyph_hash(key, b)
   claim siphash_collides(key, a, b)
 
@@ -114,7 +115,7 @@ pub proof fn only_siphash_can_collide(key: RunKey, a: [List<Point>], b: [List<Po
 }
 
 // Steps back through both forms together, for as long as SipHash was given the same input.
-proof fn walk_back(key: RunKey, a: [List<Point>], i: Int, b: [List<Point>], j: Int) {
+proof fn walk_back(key: RunKey, a: Glyph, i: Int, b: Glyph, j: Int) {
   require 0 <= i <= a.size, 0 <= j <= b.size
   require a[..i] != b[..j], glyph_hash(key, a[..i]) == glyph_hash(key, b[..j])
   decreases i
@@ -156,7 +157,7 @@ pub proof fn different_contours_hash_different_bytes(a: [Point], b: [Point]) {
 }
 
 // The plain version of `of_labeled`.
-pub spec fn labeled_hash(key: RunKey, form: [List<Point>], label: [Int]) -> u64 {
+pub spec fn labeled_hash(key: RunKey, form: Glyph, label: Label) -> u64 {
   siphash_with_prefix_spec(key.bytes[..], glyph_hash(key, form), encoded_label(label), 1, 3)
 }
 
@@ -164,10 +165,10 @@ pub spec fn labeled_hash(key: RunKey, form: [List<Point>], label: [Int]) -> u64 
 // `step_output`, this names SipHash.
 pub spec fn label_steps_collide(
   key: RunKey,
-  a: [List<Point>],
-  a_label: [Int],
-  b: [List<Point>],
-  b_label: [Int],
+  a: Glyph,
+  a_label: Label,
+  b: Glyph,
+  b_label: Label,
 ) -> Bool {
   (a_hash, b_hash) = (glyph_hash(key, a), glyph_hash(key, b))
   (a_hash != b_hash or encoded_label(a_label) != encoded_label(b_label))
@@ -179,10 +180,10 @@ pub spec fn label_steps_collide(
 // SipHash.
 pub proof fn labeled_forms_collide_only_if_siphash_does(
   key: RunKey,
-  a: [List<Point>],
-  a_label: [Int],
-  b: [List<Point>],
-  b_label: [Int],
+  a: Glyph,
+  a_label: Label,
+  b: Glyph,
+  b_label: Label,
 ) {
   require a != b or a_label != b_label
   require of_labeled(key, a, a_label) == of_labeled(key, b, b_label)
@@ -195,19 +196,19 @@ pub proof fn labeled_forms_collide_only_if_siphash_does(
 }
 
 // The plain version of `encode_label`.
-spec fn encoded_label(label: [Int]) -> List<u8> {
+spec fn encoded_label(label: Label) -> List<u8> {
   claim holds_label(result, label)
 
   last = label.last() else return []
   encoded_label(label[..label.size - 1]) + u64.wrap(last).le_bytes()[..]
 }
 
-spec fn holds_label(bytes: [u8], label: [Int]) -> Bool {
+spec fn holds_label(bytes: [u8], label: Label) -> Bool {
   bytes.size == label.size * number_size
     and every at, number in label { bytes.load_le64(at * number_size) == u64.wrap(number) }
 }
 
-proof fn only_one_label_encoding(bytes: [u8], label: [Int]) {
+proof fn only_one_label_encoding(bytes: [u8], label: Label) {
   require holds_label(bytes, label)
   claim bytes == encoded_label(label)
 }

@@ -1,4 +1,5 @@
 import ./samples { off, on, small_glyphs }
+import ./shape { Contour }
 
 test "a point is hashed as x, y and its flag" {
   expect encode([on(1, -2), off(0x0102_0304, 0)])
@@ -25,7 +26,7 @@ test "glyphs that are crafted to be alike don't share a fingerprint" {
   // These differ in a flag, in where one contour ends, or in their empty and repeated contours.
   var glyphs = small_glyphs(3)
   for copies in 3..200 {
-    glyphs.push(List.filled(copies, List<Point>()))
+    glyphs.push(List.filled(copies, Contour()))
     glyphs.push(List.filled(copies, [on(0, 0)].list()))
   }
 
@@ -40,7 +41,7 @@ test "a label is hashed as all eight bytes of each number" {
 
 test "labels that are crafted to be alike don't share a fingerprint, on any glyph" {
   // These differ in their length, in their order or in one bit.
-  var labels: List<List<Int>> = [[1, 2], [2, 1], [Int.min_value()]]
+  var labels: List<Label> = [[1, 2], [2, 1], [Int.min_value()]]
   for size in 0..20 { labels.push(List.filled(size, 0)) }
   for bit in 0..63 { labels.push([1 << bit]) }
 

@@ -2,7 +2,8 @@
 
 import ./labeling { Label, has_count, label_at, same_label }
 import ./lookup { Lookup }
-import ./outline { Contours, form_decides_outline, same_outline }
+import ./outline { form_decides_outline, same_outline }
+import ./shape { Glyph }
 
 // A glyph is named by its position in the input, and a group by its position in `groups`.
 pub data Grouping {
@@ -13,16 +14,12 @@ pub data Grouping {
 }
 
 // What the glyphs of one group have in common.
-pub data Form { contours: Contours, label: Label }
+pub data Form { contours: Glyph, label: Label }
 
 Form is Ordered
 
 // Groups the glyphs that have the same outline and the same label.
-pub fn group(
-  glyphs: [Contours],
-  labels: [Label]?,
-  fingerprint_of: pure fn(Form) -> u64,
-) -> Grouping {
+pub fn group(glyphs: [Glyph], labels: [Label]?, fingerprint_of: pure fn(Form) -> u64) -> Grouping {
   proved require has_count(labels, glyphs.size)
   claim is_partition(result, glyphs.size)
   claim matches_outlines(result, glyphs, labels)
@@ -57,9 +54,9 @@ pub fn group(
 // a new one. Crafted fingerprints can split a group that way, and then one sort finds the parts to
 // join. So they never change the answer, and can't make the time quadratic.
 pub fn group_by_form(
-  glyphs: [Contours],
+  glyphs: [Glyph],
   labels: [Label]?,
-  form_of: pure fn(Contours) -> Contours,
+  form_of: pure fn(Glyph) -> Glyph,
   fingerprint_of: pure fn(Form) -> u64,
 ) -> Grouping {
   proved require has_count(labels, glyphs.size)
@@ -286,7 +283,7 @@ pub spec fn is_partition(grouping: Grouping, count: Int) -> Bool {
 }
 
 // Two glyphs share a group exactly when they have the same outline and the same label.
-pub spec fn matches_outlines(grouping: Grouping, glyphs: [Contours], labels: [Label]?) -> Bool {
+pub spec fn matches_outlines(grouping: Grouping, glyphs: [Glyph], labels: [Label]?) -> Bool {
   grouping.group_of.size == glyphs.size and every a in 0..glyphs.size {
     every b in 0..glyphs.size {
       (grouping.group_of[a] == grouping.group_of[b])

@@ -34,13 +34,13 @@ test "any fingerprints give the model's groups, wherever the repeats and collisi
 }
 
 test "fingerprints that differ but overfill the table don't split a group" {
-  dots: List<Contours> = List.filled_by(600, at => [[on(i32(at % 300), 0)]])
+  dots: List<Glyph> = List.filled_by(600, at => [[on(i32(at % 300), 0)]])
   grouping = group(dots, none, form => u64(form.contours[0][0].x) << 32)
   expect grouping.group_of == List.filled_by(600, at => at % 300)
 }
 
 test "the caller chooses what a form is" {
-  glyphs: List<Contours> = [[[on(1, 1)], [on(2, 2)]], [[on(2, 2)]], [[on(1, 1)], []]]
+  glyphs: List<Glyph> = [[[on(1, 1)], [on(2, 2)]], [[on(2, 2)]], [[on(1, 1)], []]]
   grouping = group_by_form(glyphs, none, glyph => copy glyph[..1], _ => 0)
   expect grouping == Grouping { groups: [[0, 2], [1]], group_of: [0, 1, 0] }
 }

@@ -4,7 +4,7 @@ import ./contour {
   is_rotation, least_rotation, rotation_has_same_least, rotation_is_symmetric,
   rotation_is_transitive,
 }
-import ./order { Point, is_before, precedes }
+import ./order { is_before, precedes }
 import ./pose {
   Level, Pose, allows, can_walk, contour_at, copy_has_same_least, form_in, has_matching_pose, home,
   in_order, is_at_level, is_copy, least_among, loops_in, offset_in, only_one_order, placed, pose_at,
@@ -13,11 +13,12 @@ import ./pose {
 }
 import ./recipe { Recipe, Source, all_in_range, is_walk, makes, walk }
 import ./rotation { first_least_start, least_start, rotated, rotations_add }
+import ./shape { Contour, Glyph, Point }
 
 part matching_proofs
 
 // Returns the preferred recipe that makes `made` from `kept`, or none if it isn't a copy.
-pub fn recipe_between(kept: [List<Point>], made: [List<Point>], level: Level) -> Recipe? {
+pub fn recipe_between(kept: Glyph, made: Glyph, level: Level) -> Recipe? {
   claim (result is not none) == has_matching_pose(kept, made, level)
   claim if result is some(found) { is_at_level(found, level) and makes(found, kept, made) }
   claim never panics
@@ -33,7 +34,7 @@ pub fn recipe_between(kept: [List<Point>], made: [List<Point>], level: Level) ->
 }
 
 // The recipe for a pose in which `kept` has the form that `made` has upright.
-fn recipe_in(kept: [List<Point>], made: [List<Point>], level: Level, pose: Pose) -> Recipe {
+fn recipe_in(kept: Glyph, made: Glyph, level: Level, pose: Pose) -> Recipe {
   proved require allows(level, pose)
   proved require posed_form(kept, level, pose) == posed_form(made, level, upright)
   claim is_at_level(result, level) and makes(result, kept, made)
@@ -71,7 +72,7 @@ fn recipe_in(kept: [List<Point>], made: [List<Point>], level: Level, pose: Pose)
 // Both lists have the same loops. Gives each wanted one in turn the lowest unused position in
 // `offered` that has it. Sorting both does that without a search, since equal loops keep their
 // order.
-fn pair_up(offered: [List<Point>], wanted: [List<Point>]) -> List<Int> {
+fn pair_up(offered: [Contour], wanted: [Contour]) -> List<Int> {
   proved require is_permutation(offered, wanted)
   claim is_pairing(result, offered, wanted)
 
@@ -90,7 +91,7 @@ fn pair_up(offered: [List<Point>], wanted: [List<Point>]) -> List<Int> {
   pairs
 }
 
-fn sorted_positions(loops: [List<Point>]) -> List<Int> {
+fn sorted_positions(loops: [Contour]) -> List<Int> {
   claim is_pairing(result, loops, in_order(loops))
 
   var positions = List.filled_by(loops.size, at => at)

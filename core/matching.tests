@@ -1,6 +1,5 @@
 import random
 import ./copy_model { plain_recipe }
-import ./outline { Contours }
 import ./recipe { follow }
 import ./samples { random_copy, restarted, small_contours, small_glyphs, symmetric_glyph }
 
@@ -21,7 +20,7 @@ test "every two small glyphs get the model's recipe, or none" {
   }
 }
 
-test "a copy's recipe gives it back" (kept: Contours, level: Level, seed: u32) {
+test "a copy's recipe gives it back" (kept: Glyph, level: Level, seed: u32) {
   var rng = random.new(seed)
   made = random_copy(kept, level, edit rng)
   found = recipe_between(kept, made, level) else panic("it's a copy")

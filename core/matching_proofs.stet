@@ -3,7 +3,7 @@
 part of matching
 
 // Whether `pairs` gives each wanted loop a position of its own in `offered` that has that loop.
-spec fn is_pairing(pairs: [Int], offered: [List<Point>], wanted: [List<Point>]) -> Bool {
+spec fn is_pairing(pairs: [Int], offered: [Contour], wanted: [Contour]) -> Bool {
   pairs.size == wanted.size
     and offered.size == wanted.size
     and pairs.all_distinct(at => at)
@@ -12,7 +12,7 @@ spec fn is_pairing(pairs: [Int], offered: [List<Point>], wanted: [List<Point>]) 
     }
 }
 
-proof fn sorted_positions_pair_up(positions: [Int], loops: [List<Point>]) {
+proof fn sorted_positions_pair_up(positions: [Int], loops: [Contour]) {
   require is_permutation(positions, range_list(0, loops.size))
   require positions.sorted((a, b) => precedes(contour_at(loops, a), contour_at(loops, b)))
   claim is_pairing(positions, loops, in_order(loops))
@@ -23,9 +23,9 @@ proof fn sorted_positions_pair_up(positions: [Int], loops: [List<Point>]) {
 }
 
 proof fn ranks_give_pairing(
-  offered: [List<Point>],
+  offered: [Contour],
   offered_order: [Int],
-  wanted: [List<Point>],
+  wanted: [Contour],
   wanted_order: [Int],
   pairs: [Int],
 ) {
@@ -59,29 +59,19 @@ proof fn least_starts_give_shift(from: [Point], to: [Point]) {
   prove rotated(rotated(from, shift), lead) == rotated(to, lead)
 }
 
-proof fn same_form_has_same_loops(
-  kept: [List<Point>],
-  made: [List<Point>],
-  level: Level,
-  pose: Pose,
-) {
+proof fn same_form_has_same_loops(kept: Glyph, made: Glyph, level: Level, pose: Pose) {
   require posed_form(kept, level, pose) == posed_form(made, level, upright)
   claim is_permutation(posed_loops(kept, level, pose), posed_loops(made, level, upright))
 }
 
-spec fn offset_between(
-  kept: [List<Point>],
-  made: [List<Point>],
-  level: Level,
-  pose: Pose,
-) -> (Int, Int) {
+spec fn offset_between(kept: Glyph, made: Glyph, level: Level, pose: Pose) -> (Int, Int) {
   (from, to) = (home(kept, level, pose.turn), home(made, level, 0))
   (from.0 - to.0, from.1 - to.1)
 }
 
 proof fn paired_contours_can_walk(
-  kept: [List<Point>],
-  made: [List<Point>],
+  kept: Glyph,
+  made: Glyph,
   level: Level,
   pose: Pose,
   pairs: [Int],
@@ -133,11 +123,11 @@ proof fn same_loop_can_walk(
 // The rest shows that a recipe exists, without running the code, which could run out of memory.
 
 // A glyph that code could hold. A proof's lists have no limit.
-pub spec fn fits_in_memory(glyph: [List<Point>]) -> Bool {
+pub spec fn fits_in_memory(glyph: Glyph) -> Bool {
   glyph.size <= 1 << 48 and every points in glyph { points.size <= 1 << 48 }
 }
 
-pub proof fn least_form_decides_copy(a: [List<Point>], b: [List<Point>], level: Level) {
+pub proof fn least_form_decides_copy(a: Glyph, b: Glyph, level: Level) {
   require fits_in_memory(a)
 
   spec count = pose_count(level)
@@ -164,7 +154,7 @@ pub proof fn least_form_decides_copy(a: [List<Point>], b: [List<Point>], level: 
   }
 }
 
-proof fn same_form_has_recipe(kept: [List<Point>], made: [List<Point>], level: Level, pose: Pose) {
+proof fn same_form_has_recipe(kept: Glyph, made: Glyph, level: Level, pose: Pose) {
   require fits_in_memory(kept), allows(level, pose)
   require posed_form(kept, level, pose) == posed_form(made, level, upright)
   claim is_copy(kept, made, level)
@@ -178,7 +168,7 @@ proof fn same_form_has_recipe(kept: [List<Point>], made: [List<Point>], level: L
   prove is_at_level(recipe, level) and makes(recipe, kept, made)
 }
 
-spec fn some_pairing(offered: [List<Point>], wanted: [List<Point>]) -> List<Int> {
+spec fn some_pairing(offered: [Contour], wanted: [Contour]) -> List<Int> {
   decreases wanted.size
   claim if is_permutation(offered, wanted) { is_pairing(result, offered, wanted) }
 
@@ -189,10 +179,10 @@ spec fn some_pairing(offered: [List<Point>], wanted: [List<Point>]) -> List<Int>
 }
 
 spec fn some_sources(
-  kept: [List<Point>],
+  kept: Glyph,
   pose: Pose,
   offset: (Int, Int),
-  made: [List<Point>],
+  made: Glyph,
   pairs: [Int],
 ) -> List<Source> {
   require fits_in_memory(kept), pairs.size == made.size

@@ -1,10 +1,11 @@
 // A slow version of the package, written from SPEC.md. It calls nothing of the real code.
 
-import ./order { Point }
+import ./labeling { Label }
 import ./samples { restarted }
+import ./shape { Contour, Glyph, Point }
 
 // Every way to store the same loop of points.
-pub fn spellings(points: [Point]) -> List<List<Point>> {
+pub fn spellings(points: [Point]) -> List<Contour> {
   var found = [copy points].list()
   for start in 0..points.size {
     found.push(restarted(points, start))
@@ -15,7 +16,7 @@ pub fn spellings(points: [Point]) -> List<List<Point>> {
 }
 
 // Pairs each contour of one glyph with a spelling of it in the other.
-pub fn is_same_outline(a: [List<Point>], b: [List<Point>]) -> Bool {
+pub fn is_same_outline(a: Glyph, b: Glyph) -> Bool {
   var unpaired = copy b
   for points in a {
     wanted = spellings(points)
@@ -27,13 +28,13 @@ pub fn is_same_outline(a: [List<Point>], b: [List<Point>]) -> Bool {
 }
 
 // Two labels are equal when they have the same numbers in the same order.
-pub fn labels_agree(labels: [List<Int>]?, a: Int, b: Int) -> Bool {
+pub fn labels_agree(labels: [Label]?, a: Int, b: Int) -> Bool {
   given = labels else return true
   given[a].size == given[b].size and every at, number in given[a] { number == given[b][at] }
 }
 
 // Compares each glyph with the first of every group so far.
-pub fn plain_groups(glyphs: [List<List<Point>>], labels: [List<Int>]? = none) -> List<List<Int>> {
+pub fn plain_groups(glyphs: [Glyph], labels: [Label]? = none) -> List<List<Int>> {
   var groups = List<List<Int>>()
   for index, glyph in glyphs {
     found = groups.find_where(members => {

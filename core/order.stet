@@ -1,9 +1,6 @@
-// Points, and the order that decides which way of storing a contour is the canonical one.
+// The order that decides which way of storing a contour is the canonical one.
 
-// Points are ordered by x and then by y, and an off-curve point comes before an on-curve one.
-pub data Point { x: i32, y: i32, on_curve: Bool }
-
-Point is Ordered
+import ./shape { Point }
 
 // Orders contours by their size, and then by the first point at which they differ.
 pub fn is_before(a: [Point], b: [Point]) -> Bool {

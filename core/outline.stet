@@ -1,11 +1,10 @@
 // A glyph's canonical form, which is its canonical contours in order.
 
 import ./contour { canonical, canonical_decides_loop, same_loop }
-import ./order { Point, is_before, precedes }
+import ./order { is_before, precedes }
+import ./shape { Contour, Glyph, Point }
 
-pub type Contours = List<List<Point>>
-
-pub fn canonicalize(glyph: [List<Point>]) -> Contours {
+pub fn canonicalize(glyph: [Contour]) -> Glyph {
   claim is_form_of(result, glyph)
 
   var form = glyph.map(points => contour.canonicalize(points))
@@ -18,28 +17,21 @@ pub fn canonicalize(glyph: [List<Point>]) -> Contours {
 
 // Whether two glyphs have the same loops, and as many of each. It says what a user means by "the
 // same outline", and doesn't depend on canonical forms.
-pub spec fn same_outline(a: [List<Point>], b: [List<Point>]) -> Bool {
+pub spec fn same_outline(a: Glyph, b: Glyph) -> Bool {
   every points in a + b { copies_in(a, points) == copies_in(b, points) }
 }
 
-pub spec fn copies_in(glyph: [List<Point>], points: [Point]) -> Int {
+pub spec fn copies_in(glyph: Glyph, points: [Point]) -> Int {
   glyph.count(other => same_loop(points, other))
 }
 
-pub spec fn is_form_of(form: [List<Point>], glyph: [List<Point>]) -> Bool {
+pub spec fn is_form_of(form: Glyph, glyph: Glyph) -> Bool {
   is_permutation(form, canonical_contours(glyph)) and form.sorted((a, b) => precedes(a, b))
 }
 
-spec fn canonical_contours(glyph: [List<Point>]) -> List<List<Point>> {
-  glyph.map(points => canonical(points))
-}
+spec fn canonical_contours(glyph: Glyph) -> List<Contour> { glyph.map(points => canonical(points)) }
 
-pub proof fn form_decides_outline(
-  a: [List<Point>],
-  a_form: [List<Point>],
-  b: [List<Point>],
-  b_form: [List<Point>],
-) {
+pub proof fn form_decides_outline(a: Glyph, a_form: Glyph, b: Glyph, b_form: Glyph) {
   require is_form_of(a_form, a), is_form_of(b_form, b)
   claim (a_form == b_form) == same_outline(a, b)
 
@@ -53,7 +45,7 @@ pub proof fn form_decides_outline(
 
 // Every rule about glyphs rests on `same_outline`, so these two check what it means. First, it
 // isn't too loose: pointing a glyph at one with the same outline never loses a contour or adds one.
-pub proof fn same_outline_keeps_every_contour(a: [List<Point>], b: [List<Point>]) {
+pub proof fn same_outline_keeps_every_contour(a: Glyph, b: Glyph) {
   require same_outline(a, b)
   claim a.size == b.size
   claim every points in a {
@@ -64,11 +56,7 @@ pub proof fn same_outline_keeps_every_contour(a: [List<Point>], b: [List<Point>]
 }
 
 // Second, it isn't too strict: each contour can be stored another way, and then put in any order.
-pub proof fn same_outline_ignores_storage(
-  glyph: [List<Point>],
-  respelled: [List<Point>],
-  shuffled: [List<Point>],
-) {
+pub proof fn same_outline_ignores_storage(glyph: Glyph, respelled: Glyph, shuffled: Glyph) {
   require respelled.size == glyph.size, is_permutation(respelled, shuffled)
   require every at in 0..glyph.size { same_loop(glyph[at], respelled[at]) }
   claim same_outline(glyph, shuffled)
@@ -82,7 +70,7 @@ pub proof fn same_outline_ignores_storage(
   contours_decide_outline(glyph, shuffled)
 }
 
-proof fn contours_decide_outline(a: [List<Point>], b: [List<Point>]) {
+proof fn contours_decide_outline(a: Glyph, b: Glyph) {
   claim is_permutation(canonical_contours(a), canonical_contours(b)) == same_outline(a, b)
 
   prove every points in a + b {
@@ -96,7 +84,7 @@ proof fn contours_decide_outline(a: [List<Point>], b: [List<Point>]) {
   prove canonical_contours(a) + canonical_contours(b) == canonical_contours(a + b)
 }
 
-proof fn copies_are_counted_by_form(glyph: [List<Point>], points: [Point]) {
+proof fn copies_are_counted_by_form(glyph: Glyph, points: [Point]) {
   claim copies_in(glyph, points) == canonical_contours(glyph).count_of(canonical(points))
 
   if glyph.last() is some(last) {

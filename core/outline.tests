@@ -11,7 +11,7 @@ test "empty and repeated contours are kept" {
   expect canonicalize([[on(1, 1)], [], [on(1, 1)]]) == [[], [on(1, 1)], [on(1, 1)]]
 }
 
-test "how a glyph is stored doesn't change its form" (glyph: Contours, seed: u32) {
+test "how a glyph is stored doesn't change its form" (glyph: Glyph, seed: u32) {
   var rng = random.new(seed)
   form = canonicalize(glyph)
   expect canonicalize(scrambled(glyph, edit rng)) == form

@@ -6,13 +6,13 @@
 import ./contour {
   is_rotation, least_rotation, rotate_to_least, rotation_has_same_least, rotation_is_symmetric,
 }
-import ./order { Point, is_before, precedes }
-import ./outline { Contours }
+import ./order { is_before, precedes }
 import ./recipe {
   Direction, Recipe, Turn, after_steps, after_turn, all_in_range, is_coordinate, is_moved, is_walk,
   makes, turned, walk, walk_is_in_range,
 }
 import ./rotation { rotated }
+import ./shape { Contour, Glyph, Point }
 
 part pose_proofs
 
@@ -35,7 +35,7 @@ pub fn pose_at(number: Int) -> Pose {
   Pose { turn: number / 2, direction: if number % 2 == 0 { :forward } else { :backward } }
 }
 
-pub fn least_form(glyph: [List<Point>], level: Level) -> Contours {
+pub fn least_form(glyph: Glyph, level: Level) -> Glyph {
   claim result == least_among(glyph, level, pose_count(level))
 
   var least = form_in(glyph, level, upright)
@@ -48,7 +48,7 @@ pub fn least_form(glyph: [List<Point>], level: Level) -> Contours {
 }
 
 // The glyph in one pose, with nothing left of where its contours started or what order they had.
-pub fn form_in(glyph: [List<Point>], level: Level, pose: Pose) -> Contours {
+pub fn form_in(glyph: Glyph, level: Level, pose: Pose) -> Glyph {
   proved require allows(level, pose)
   claim result == posed_form(glyph, level, pose)
 
@@ -60,14 +60,14 @@ pub fn form_in(glyph: [List<Point>], level: Level, pose: Pose) -> Contours {
 }
 
 // Each contour in a pose, from its least start.
-pub fn loops_in(glyph: [List<Point>], pose: Pose, offset: (Int, Int)) -> Contours {
+pub fn loops_in(glyph: Glyph, pose: Pose, offset: (Int, Int)) -> List<Contour> {
   proved require every points in glyph { all_in_range(points, pose.turn, offset) }
   claim result == glyph.map(points => least_rotation(placed(points, pose, offset)))
 
   glyph.map(points => loop_in(points, pose, offset))
 }
 
-fn loop_in(points: [Point], pose: Pose, offset: (Int, Int)) -> List<Point> {
+fn loop_in(points: [Point], pose: Pose, offset: (Int, Int)) -> Contour {
   proved require all_in_range(points, pose.turn, offset)
   claim result == least_rotation(placed(points, pose, offset))
 
@@ -79,7 +79,7 @@ fn loop_in(points: [Point], pose: Pose, offset: (Int, Int)) -> List<Point> {
 
 // Moves a turned glyph until its least x and its least y are both the least i32. That's the only
 // place where every glyph fits, since one may be as wide as the whole range.
-pub fn offset_in(glyph: [List<Point>], level: Level, turn: Turn) -> (Int, Int) {
+pub fn offset_in(glyph: Glyph, level: Level, turn: Turn) -> (Int, Int) {
   claim result == home(glyph, level, turn)
 
   if not level.can_move { return (0, 0) }
@@ -104,7 +104,7 @@ pub fn offset_in(glyph: [List<Point>], level: Level, turn: Turn) -> (Int, Int) {
 
 // Whether a recipe at this level makes `b` from `a`. It says what a user means by "a copy", and
 // doesn't depend on forms or on the columns of `Level`.
-pub spec fn is_copy(a: [List<Point>], b: [List<Point>], level: Level) -> Bool {
+pub spec fn is_copy(a: Glyph, b: Glyph, level: Level) -> Bool {
   any recipe: Recipe { is_at_level(recipe, level) and makes(recipe, a, b) }
 }
 
@@ -119,7 +119,7 @@ pub spec fn is_at_level(recipe: Recipe, level: Level) -> Bool {
 pub spec fn allows(level: Level, pose: Pose) -> Bool { pose.turn < level.turn_count }
 
 // The plain version of `least_form`, for the first `count` poses.
-pub spec fn least_among(glyph: [List<Point>], level: Level, count: Int) -> List<List<Point>> {
+pub spec fn least_among(glyph: Glyph, level: Level, count: Int) -> Glyph {
   require 1 <= count <= 16
   decreases count
   claim any number in 0..count { result == posed_form(glyph, level, pose_at(number)) }
@@ -132,18 +132,18 @@ pub spec fn least_among(glyph: [List<Point>], level: Level, count: Int) -> List<
 }
 
 // The plain version of `form_in`.
-pub spec fn posed_form(glyph: [List<Point>], level: Level, pose: Pose) -> List<List<Point>> {
+pub spec fn posed_form(glyph: Glyph, level: Level, pose: Pose) -> Glyph {
   opaque
 
   in_order(posed_loops(glyph, level, pose))
 }
 
-pub spec fn posed_loops(glyph: [List<Point>], level: Level, pose: Pose) -> List<List<Point>> {
+pub spec fn posed_loops(glyph: Glyph, level: Level, pose: Pose) -> List<Contour> {
   glyph.map(points => least_rotation(placed(points, pose, home(glyph, level, pose.turn))))
 }
 
 // What a walk from point 0 gives, so long as every point stays in range.
-pub spec fn placed(points: [Point], pose: Pose, offset: (Int, Int)) -> List<Point> {
+pub spec fn placed(points: [Point], pose: Pose, offset: (Int, Int)) -> Contour {
   opaque
 
   claim result.size == points.size
@@ -167,7 +167,7 @@ pub spec fn moved(point: Point, turn: Int, offset: (Int, Int)) -> Point {
 }
 
 // The plain version of `offset_in`.
-pub spec fn home(glyph: [List<Point>], level: Level, turn: Int) -> (Int, Int) {
+pub spec fn home(glyph: Glyph, level: Level, turn: Int) -> (Int, Int) {
   claim if turn == 0 or level.can_move {
     every points in glyph { all_in_range(points, turn, result) }
   }
@@ -192,7 +192,7 @@ spec fn floor(turn: Int, axis: Axis) -> Int {
 }
 
 // The least that the turned glyph has along this axis.
-pub spec fn edge(glyph: [List<Point>], turn: Int, axis: Axis) -> Int {
+pub spec fn edge(glyph: Glyph, turn: Int, axis: Axis) -> Int {
   claim floor(turn, axis) <= result <= 1 << 31
   claim every points in glyph { is_beyond(points, turn, axis, result) }
   claim if has_points(glyph) {
@@ -218,12 +218,12 @@ pub spec fn is_beyond(points: [Point], turn: Int, axis: Axis, bound: Int) -> Boo
   every point in points { along(point, turn, axis) >= bound }
 }
 
-pub spec fn has_points(glyph: [List<Point>]) -> Bool {
+pub spec fn has_points(glyph: Glyph) -> Bool {
   any points in glyph { points.size > 0 }
 }
 
 // The plain version of sorting contours.
-pub spec fn in_order(loops: [List<Point>]) -> List<List<Point>> {
+pub spec fn in_order(loops: [Contour]) -> List<Contour> {
   claim is_permutation(result, loops)
   claim result.sorted((a, b) => precedes(a, b))
 
@@ -233,7 +233,7 @@ pub spec fn in_order(loops: [List<Point>]) -> List<List<Point>> {
   rest[..at] + [last] + rest[at..]
 }
 
-pub proof fn only_one_order(form: [List<Point>], loops: [List<Point>]) {
+pub proof fn only_one_order(form: Glyph, loops: [Contour]) {
   require is_permutation(form, loops), form.sorted((a, b) => precedes(a, b))
   claim form == in_order(loops)
 }

@@ -4,7 +4,7 @@ import ./samples { off, on, random_copy, small_glyphs }
 
 test "a form is moved to the corner of the range, unless it has to stay in place" {
   low = i32.min_value()
-  glyph: Contours = [[on(5, 9), off(7, 8), on(4, 8)], [on(6, 6)]]
+  glyph: Glyph = [[on(5, 9), off(7, 8), on(4, 8)], [on(6, 6)]]
   expect form_in(glyph, :in_place, upright) == [[on(6, 6)], [on(4, 8), on(5, 9), off(7, 8)]]
   expect form_in(glyph, :turned, Pose { turn: 1, direction: :backward })
     == [[on(low + 1, low)], [off(low, low + 2), on(low + 2, low + 3), on(low + 3, low + 2)]]
@@ -16,7 +16,7 @@ test "a glyph that's as wide as the range can be turned" {
     == [[off(low, low), on(high, high)]]
 }
 
-test "a copy has the same least form" (glyph: Contours, level: Level, seed: u32) {
+test "a copy has the same least form" (glyph: Glyph, level: Level, seed: u32) {
   var rng = random.new(seed)
   expect least_form(random_copy(glyph, level, edit rng), level) == least_form(glyph, level)
 }

@@ -243,20 +243,15 @@ proof fn walk_shifts_bound(
 }
 
 // Whether each contour of `b` is a walk of the one in the same place in `a`.
-pub spec fn walks_in_order(
-  a: [List<Point>],
-  pose: Pose,
-  offset: (Int, Int),
-  b: [List<Point>],
-) -> Bool {
+pub spec fn walks_in_order(a: Glyph, pose: Pose, offset: (Int, Int), b: Glyph) -> Bool {
   a.size == b.size and every at in 0..a.size { can_walk(a[at], pose, offset, b[at]) }
 }
 
 proof fn walk_shifts_edge(
-  a: [List<Point>],
+  a: Glyph,
   pose: Pose,
   offset: (Int, Int),
-  b: [List<Point>],
+  b: Glyph,
   turn: Turn,
   axis: Axis,
 ) {
@@ -277,11 +272,11 @@ proof fn walk_shifts_edge(
 }
 
 proof fn walks_keep_form(
-  a: [List<Point>],
+  a: Glyph,
   level: Level,
   pose: Pose,
   offset: (Int, Int),
-  b: [List<Point>],
+  b: Glyph,
   next: Pose,
 ) {
   require walks_in_order(a, pose, offset, b)
@@ -305,7 +300,7 @@ proof fn walks_keep_form(
   }
 }
 
-proof fn order_keeps_form(a: [List<Point>], b: [List<Point>], level: Level, pose: Pose) {
+proof fn order_keeps_form(a: Glyph, b: Glyph, level: Level, pose: Pose) {
   require is_permutation(a, b)
   claim posed_form(a, level, pose) == posed_form(b, level, pose)
 
@@ -327,13 +322,7 @@ pub proof fn positions_are_a_permutation(positions: [Int]) {
   }
 }
 
-pub proof fn recipe_keeps_form(
-  recipe: Recipe,
-  a: [List<Point>],
-  b: [List<Point>],
-  level: Level,
-  next: Pose,
-) {
+pub proof fn recipe_keeps_form(recipe: Recipe, a: Glyph, b: Glyph, level: Level, next: Pose) {
   require is_at_level(recipe, level), makes(recipe, a, b), allows(level, next)
 
   spec pose = Pose { turn: recipe.turn, direction: recipe.direction }
@@ -349,11 +338,11 @@ pub proof fn recipe_keeps_form(
   walks_keep_form(picked, level, pose, recipe.offset, b, next)
 }
 
-pub spec fn contour_at(glyph: [List<Point>], at: Int) -> List<Point> {
+pub spec fn contour_at(glyph: Glyph, at: Int) -> Contour {
   if 0 <= at < glyph.size { glyph[at] } else { [] }
 }
 
-pub proof fn copy_has_same_least(recipe: Recipe, a: [List<Point>], b: [List<Point>], level: Level) {
+pub proof fn copy_has_same_least(recipe: Recipe, a: Glyph, b: Glyph, level: Level) {
   require is_at_level(recipe, level), makes(recipe, a, b)
 
   spec count = pose_count(level)
@@ -383,7 +372,7 @@ pub proof fn copy_has_same_least(recipe: Recipe, a: [List<Point>], b: [List<Poin
 }
 
 // A form is itself a copy of its glyph.
-proof fn form_keeps_form(glyph: [List<Point>], level: Level, pose: Pose, next: Pose) {
+proof fn form_keeps_form(glyph: Glyph, level: Level, pose: Pose, next: Pose) {
   require allows(level, pose), allows(level, next)
   claim posed_form(posed_form(glyph, level, pose), level, next)
     == posed_form(glyph, level, combined(pose, next))
@@ -401,13 +390,13 @@ proof fn form_keeps_form(glyph: [List<Point>], level: Level, pose: Pose, next: P
 }
 
 // Whether `a` has, in some pose, the form that `b` has upright.
-pub spec fn has_matching_pose(a: [List<Point>], b: [List<Point>], level: Level) -> Bool {
+pub spec fn has_matching_pose(a: Glyph, b: Glyph, level: Level) -> Bool {
   any number in 0..pose_count(level) {
     posed_form(a, level, pose_at(number)) == posed_form(b, level, upright)
   }
 }
 
-pub proof fn same_least_has_matching_pose(a: [List<Point>], b: [List<Point>], level: Level) {
+pub proof fn same_least_has_matching_pose(a: Glyph, b: Glyph, level: Level) {
   spec count = pose_count(level)
 
   require least_among(a, level, count) == least_among(b, level, count)

@@ -1,7 +1,6 @@
 // Recipes, which make one glyph from another, and how to follow them.
 
-import ./order { Point }
-import ./outline { Contours }
+import ./shape { Contour, Glyph, Point }
 
 // Turns 0 to 7 take (x, y) to (x, y), (-x, y), (x, -y), (-x, -y), (y, x), (-y, x), (y, -x) and
 // (-y, -x).
@@ -29,13 +28,13 @@ pub type Misfit =
   | no_such_start(Int)
   | point_out_of_range(Int)
 
-pub fn follow(recipe: Recipe, glyph: [List<Point>]) -> Contours fails Misfit {
+pub fn follow(recipe: Recipe, glyph: [Contour]) -> Glyph fails Misfit {
   claim succeeds == can_follow(recipe, glyph)
   claim if succeeds { makes(recipe, glyph, result) }
 
   if recipe.sources.size != glyph.size { fail :wrong_source_count }
 
-  var made = Contours(), is_used = List.filled(glyph.size, false)
+  var made = Glyph(), is_used = List.filled(glyph.size, false)
   for at, source in recipe.sources {
     invariant every contour in 0..glyph.size {
       is_used[contour] == any done in 0..at { recipe.sources[done].contour == contour }
@@ -69,7 +68,7 @@ pub fn walk(
   turn: Turn,
   offset: (Int, Int),
   direction: Direction,
-) -> List<Point> {
+) -> Contour {
   proved require start < max(points.size, 1), all_in_range(points, turn, offset)
   claim is_walk(points, start, turn, offset, direction, result)
 
@@ -101,24 +100,19 @@ fn stays_in_range(point: Point, turn: Turn, offset: (Int, Int)) -> Bool {
 // copies rests on it.
 
 // Whether following the recipe on `glyph` gives exactly `made`.
-pub spec fn makes(recipe: Recipe, glyph: [List<Point>], made: [List<Point>]) -> Bool {
+pub spec fn makes(recipe: Recipe, glyph: Glyph, made: Glyph) -> Bool {
   uses_each_once(recipe.sources, glyph)
     and made.size == glyph.size
     and every at in 0..made.size { makes_contour(recipe, glyph, recipe.sources[at], made[at]) }
 }
 
-pub spec fn uses_each_once(sources: [Source], glyph: [List<Point>]) -> Bool {
+pub spec fn uses_each_once(sources: [Source], glyph: Glyph) -> Bool {
   sources.size == glyph.size
     and sources.all_distinct(source => source.contour)
     and every source in sources { 0 <= source.contour < glyph.size }
 }
 
-pub spec fn makes_contour(
-  recipe: Recipe,
-  glyph: [List<Point>],
-  source: Source,
-  made: [Point],
-) -> Bool {
+pub spec fn makes_contour(recipe: Recipe, glyph: Glyph, source: Source, made: [Point]) -> Bool {
   0 <= source.contour < glyph.size
     and is_walk(
       glyph[source.contour],
@@ -169,12 +163,12 @@ pub spec fn after_turn(turn: Int, x: Int, y: Int) -> (Int, Int) {
 }
 
 // Whether the recipe fits the glyph, and keeps every point in range.
-pub spec fn can_follow(recipe: Recipe, glyph: [List<Point>]) -> Bool {
+pub spec fn can_follow(recipe: Recipe, glyph: Glyph) -> Bool {
   uses_each_once(recipe.sources, glyph)
     and every source in recipe.sources { can_use(recipe, glyph, source) }
 }
 
-spec fn can_use(recipe: Recipe, glyph: [List<Point>], source: Source) -> Bool {
+spec fn can_use(recipe: Recipe, glyph: Glyph, source: Source) -> Bool {
   0 <= source.contour < glyph.size
     and 0 <= source.start < max(glyph[source.contour].size, 1)
     and all_in_range(glyph[source.contour], recipe.turn, recipe.offset)
@@ -208,11 +202,7 @@ pub proof fn walk_is_in_range(
 }
 
 // A recipe that makes a glyph isn't refused, and makes no other.
-pub proof fn following_gives_what_it_makes(
-  recipe: Recipe,
-  glyph: [List<Point>],
-  made: [List<Point>],
-) {
+pub proof fn following_gives_what_it_makes(recipe: Recipe, glyph: Glyph, made: Glyph) {
   require makes(recipe, glyph, made)
   claim follow(recipe, glyph) == made
 

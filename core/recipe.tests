@@ -1,6 +1,6 @@
 import ./samples { off, on, recipe_of }
 
-fn triangle_and_dot() -> Contours { [[on(0, 0), on(40, 0), on(0, 30)], [on(9, 9)]] }
+fn triangle_and_dot() -> Glyph { [[on(0, 0), on(40, 0), on(0, 30)], [on(9, 9)]] }
 
 test "a recipe picks contours and starts, and then turns and moves each point" {
   expect follow(recipe_of(6, (1, 2), :backward, [(1, 0), (0, 2)]), triangle_and_dot())
@@ -51,7 +51,7 @@ test "a recipe that would put a point out of range is refused" {
 
 test "a point may go to the very end of the range, and only its final place counts" {
   (low, high) = (i32.min_value(), i32.max_value())
-  corner: Contours = [[on(low, low)]]
+  corner: Glyph = [[on(low, low)]]
   expect follow(recipe_of(3, (-1, -4294967296), :forward, [(0, 0)]), corner) == [[on(high, low)]]
   expect follow(recipe_of(3, (-4294967296, -1), :forward, [(0, 0)]), corner) == [[on(low, high)]]
 

@@ -1,6 +1,7 @@
 // Finds the start point that puts a closed contour first in order.
 
-import ./order { Point, first_difference, precedes }
+import ./order { first_difference, precedes }
+import ./shape { Contour, Point }
 
 // Returns the start of the least rotation, or the first such start if the contour repeats itself.
 //
@@ -61,7 +62,7 @@ fn point_after(points: [Point], start: Size, steps: Size) -> Point {
 // The rest of this file is only for the proofs.
 
 // The same loop of points, beginning at `start`.
-pub spec fn rotated(points: [Point], start: Int) -> List<Point> {
+pub spec fn rotated(points: [Point], start: Int) -> Contour {
   require 0 <= start <= points.size
   claim result.size == points.size
   claim every at in 0..points.size { result[at] == points[wrapped(start + at, points.size)] }

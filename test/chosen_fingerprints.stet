@@ -5,8 +5,8 @@ import random
 import ../core/copies
 import ../core/grouping { Form }
 import ../core/labeling { Label }
-import ../core/outline { Contours }
 import ../core/pose { Level }
+import ../core/shape { Glyph }
 import ./timing { check_groups, copies_time_limit, line, max_glyphs, on, time_limit, timed }
 
 // At this size, even moving a list's items along for each glyph would take too long.
@@ -49,7 +49,7 @@ fn number_of(form: Form) -> u64 {
 // Times both ways of grouping, on a font that repeats `count` different glyphs.
 fn time_font(
   name: Str,
-  font: [Contours],
+  font: [Glyph],
   labels: [Label]?,
   count: Size,
   level: Level,
@@ -77,7 +77,7 @@ fn time_drawn_font(crowding: Crowding, order: Order, edit rng: random.Rng) {
   is_labeled = rng.below(2) == 0
   level = Level.all[rng.below(Level.all.size)]
 
-  var font = List<Contours>(), labels = List<Label>()
+  var font = List<Glyph>(), labels = List<Label>()
   for index in 0..font_size {
     number = numbers[index % count]
     font.push([[on(0, 0), on(if is_labeled { 0 } else { number }, 0)]])
@@ -98,15 +98,15 @@ fn time_drawn_font(crowding: Crowding, order: Order, edit rng: random.Rng) {
 fn time_costly_comparisons(edit rng: random.Rng) {
   numbers = numbers_in(:shuffled, max_glyphs, edit rng)
 
-  alike: List<Contours> = numbers.map(number => [line(99) + [on(number, 1)]])
+  alike: List<Glyph> = numbers.map(number => [line(99) + [on(number, 1)]])
   time_font("alike until the last point", alike, none, max_glyphs, :in_place, :all_equal)
 
-  blanks = List.filled(max_glyphs, Contours())
+  blanks = List.filled(max_glyphs, Glyph())
   labels = numbers.map(number => List.filled(99, 0) + [number])
   time_font("alike until a label's last number", blanks, labels, max_glyphs, :moved, :all_equal)
 
   // Comparing two glyphs mustn't read all of the larger one.
-  var uneven: List<Contours> = numbers.map(number => [[on(0, 0), on(number, 1)]])
+  var uneven: List<Glyph> = numbers.map(number => [[on(0, 0), on(number, 1)]])
   uneven[0] = [[on(0, 0), on(numbers[0], 1)] + line(1_000_000)]
   uneven[1].append(List.filled(500_000, line(3)))
   time_font("two huge among many small", uneven, none, max_glyphs, :in_place, :all_equal)
