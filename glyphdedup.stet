@@ -68,10 +68,12 @@ pub fn group_glyphs(glyphs: [Glyph]) -> Grouping uses Random.bytes {
   claim grouping.is_partition(result, glyphs.size)
   claim grouping.matches_outlines(result, glyphs, none)
 
-  // Under a secret key, a font can't crowd a bucket: two forms are only compared if the whole of
-  // each has the same fingerprint.
+  // Under a secret key, a font can't force comparisons: two forms are only compared if the whole
+  // of each has the same fingerprint.
   claim before grouping.is_same_form(a, b) { share_fingerprint(a, b) }
-  claim before grouping.sorted_numbers(forms, hashes) { are_fingerprints(hashes, forms) }
+  claim before grouping.sorted_numbers(forms, fingerprints) {
+    are_fingerprints(fingerprints, forms)
+  }
 
   // Even under a known key, a call makes at most two tests for each glyph, besides one sort.
   claim grouping.is_same_form.calls.size <= 2 * glyphs.size
@@ -90,9 +92,12 @@ pub fn group_labeled_glyphs(glyphs: [Glyph], labels: [Label]) -> Grouping fails 
   claim if succeeds { grouping.is_partition(result, glyphs.size) }
   claim if succeeds { grouping.matches_outlines(result, glyphs, labels) }
 
-  // The fingerprint covers the label too, so a font can't crowd a bucket with labels either.
+  // The fingerprint covers the label too, so a font can't force comparisons with labels either.
   claim before grouping.is_same_form(a, b) { share_labeled_fingerprint(a, b) }
-  claim before grouping.sorted_numbers(forms, hashes) { are_labeled_fingerprints(hashes, forms) }
+  claim before grouping.sorted_numbers(forms, fingerprints) {
+    are_labeled_fingerprints(fingerprints, forms)
+  }
+
   claim grouping.is_same_form.calls.size <= 2 * glyphs.size
   claim grouping.sorted_numbers.calls.size <= 1
   claim never uses grouping.is_earlier_form except [grouping.sorted_numbers]
@@ -112,11 +117,14 @@ pub fn find_copies(glyphs: [Glyph], level: Level) -> Copies uses Random.bytes {
   claim grouping.is_partition(result.grouping, glyphs.size)
   claim copies.matches_copies(result.grouping, glyphs, none, level)
   claim copies.rebuilds_all(result, glyphs, level)
-  claim copies.has_preferred_recipes(result, glyphs, level)
+  claim copies.has_computed_recipes(result, glyphs, level)
 
   // As in `group_glyphs`, no font can force many comparisons.
   claim before grouping.is_same_form(a, b) { share_fingerprint(a, b) }
-  claim before grouping.sorted_numbers(forms, hashes) { are_fingerprints(hashes, forms) }
+  claim before grouping.sorted_numbers(forms, fingerprints) {
+    are_fingerprints(fingerprints, forms)
+  }
+
   claim grouping.is_same_form.calls.size <= 2 * glyphs.size
   claim grouping.sorted_numbers.calls.size <= 1
   claim never uses grouping.is_earlier_form except [grouping.sorted_numbers]
@@ -136,11 +144,14 @@ pub fn find_labeled_copies(glyphs: [Glyph], labels: [Label], level: Level) -> Co
   }
 
   claim if succeeds { copies.rebuilds_all(result, glyphs, level) }
-  claim if succeeds { copies.has_preferred_recipes(result, glyphs, level) }
+  claim if succeeds { copies.has_computed_recipes(result, glyphs, level) }
 
   // As in `group_labeled_glyphs`, no font can force many comparisons.
   claim before grouping.is_same_form(a, b) { share_labeled_fingerprint(a, b) }
-  claim before grouping.sorted_numbers(forms, hashes) { are_labeled_fingerprints(hashes, forms) }
+  claim before grouping.sorted_numbers(forms, fingerprints) {
+    are_labeled_fingerprints(fingerprints, forms)
+  }
+
   claim grouping.is_same_form.calls.size <= 2 * glyphs.size
   claim grouping.sorted_numbers.calls.size <= 1
   claim never uses grouping.is_earlier_form except [grouping.sorted_numbers]
@@ -218,18 +229,20 @@ spec fn share_labeled_fingerprint(a: grouping.Form, b: grouping.Form) -> Bool {
 
 // Whether these are the forms' fingerprints under that key. `sorted_numbers` claims that it only
 // compares forms whose fingerprints are equal.
-spec fn are_fingerprints(hashes: [u64], forms: [grouping.Form]) -> Bool {
-  last Random.bytes returned drawn
-    and last new_run_key returned key
-    and fingerprint.is_made_of(key, drawn)
-    and every at, form in forms { hashes.get(at) == fingerprint.of_glyph(key, form.contours) }
-}
-
-spec fn are_labeled_fingerprints(hashes: [u64], forms: [grouping.Form]) -> Bool {
+spec fn are_fingerprints(fingerprints: [u64], forms: [grouping.Form]) -> Bool {
   last Random.bytes returned drawn
     and last new_run_key returned key
     and fingerprint.is_made_of(key, drawn)
     and every at, form in forms {
-      hashes.get(at) == fingerprint.of_labeled(key, form.contours, form.label)
+      fingerprints.get(at) == fingerprint.of_glyph(key, form.contours)
+    }
+}
+
+spec fn are_labeled_fingerprints(fingerprints: [u64], forms: [grouping.Form]) -> Bool {
+  last Random.bytes returned drawn
+    and last new_run_key returned key
+    and fingerprint.is_made_of(key, drawn)
+    and every at, form in forms {
+      fingerprints.get(at) == fingerprint.of_labeled(key, form.contours, form.label)
     }
 }

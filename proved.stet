@@ -91,7 +91,7 @@ pub fn recipe_gives_back_its_glyph(glyphs: [Glyph], level: Level, index: Size) -
 }
 
 // Glyphs that aren't copies can't be crafted to have one fingerprint either.
-pub proof fn only_copies_share_a_bucket_unless_siphash_collides(
+pub proof fn only_copies_share_a_fingerprint_unless_siphash_collides(
   key: RunKey,
   a: [Contour],
   b: [Contour],

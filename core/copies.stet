@@ -26,10 +26,10 @@ pub fn find(
   claim is_partition(result.grouping, glyphs.size)
   claim matches_copies(result.grouping, glyphs, labels, level)
   claim rebuilds_all(result, glyphs, level)
-  claim has_preferred_recipes(result, glyphs, level)
+  claim has_computed_recipes(result, glyphs, level)
   claim before grouping.is_same_form(a, b) { fingerprint_of(a) == fingerprint_of(b) }
-  claim before grouping.sorted_numbers(forms, hashes) {
-    every at, form in forms { hashes.get(at) == fingerprint_of(form) }
+  claim before grouping.sorted_numbers(forms, fingerprints) {
+    every at, form in forms { fingerprints.get(at) == fingerprint_of(form) }
   }
 
   claim grouping.is_same_form.calls.size <= 2 * glyphs.size
@@ -55,7 +55,7 @@ pub fn find(
     }
 
     invariant every done in 0..index {
-      is_preferred(recipes[done], glyphs, kept_for(found, done), done, level)
+      is_computed_recipe(recipes[done], glyphs, kept_for(found, done), done, level)
     }
 
     kept = found.groups[found.group_of[index]][0]
@@ -107,13 +107,21 @@ pub spec fn rebuilds_all(copies: Copies, glyphs: [Glyph], level: Level) -> Bool 
 
 // Each recipe is settled by its glyph, its group's kept glyph and the level, so labels and
 // fingerprints have no say in it.
-pub spec fn has_preferred_recipes(copies: Copies, glyphs: [Glyph], level: Level) -> Bool {
+pub spec fn has_computed_recipes(copies: Copies, glyphs: [Glyph], level: Level) -> Bool {
   copies.recipes.size == glyphs.size and every index, recipe in copies.recipes {
-    is_preferred(recipe, glyphs, kept_for(copies.grouping, index), index, level)
+    is_computed_recipe(recipe, glyphs, kept_for(copies.grouping, index), index, level)
   }
 }
 
-spec fn is_preferred(recipe: Recipe, glyphs: [Glyph], kept: Int, index: Int, level: Level) -> Bool {
+// Whether the recipe is the one that the code works out. This says nothing of which that is where
+// several fit, so the rule for ties is only tested.
+spec fn is_computed_recipe(
+  recipe: Recipe,
+  glyphs: [Glyph],
+  kept: Int,
+  index: Int,
+  level: Level,
+) -> Bool {
   0 <= kept < glyphs.size
     and 0 <= index < glyphs.size
     and if kept == index {

@@ -1,7 +1,7 @@
 import random
 import ./copy_model { plain_copies }
 import ./recipe { follow }
-import ./samples { random_copy, similar_labels, symmetric_glyph }
+import ./samples { colliding_fingerprint, random_copy, similar_labels, symmetric_glyph }
 
 // Has some copies of each outline at every level, so that a lower level has near misses.
 fn font_of(outlines: [Glyph], edit rng: random.Rng) -> List<Glyph> {
@@ -16,11 +16,10 @@ fn font_of(outlines: [Glyph], edit rng: random.Rng) -> List<Glyph> {
 
 test "colliding fingerprints change no group and no recipe" {
   level = each(Level.all)
-  bucket_count = each(1, 3)
+  count = each(1, 3)
   var rng = random.new(1)
   glyphs = font_of(List.filled_by(60, _ => symmetric_glyph(edit rng)), edit rng)
-  copies =
-    find(glyphs, none, level, form => u64(form.contours.sum(points => points.size) % bucket_count))
+  copies = find(glyphs, none, level, form => colliding_fingerprint(form.contours, count))
   expect copies == plain_copies(glyphs, level)
 }
 

@@ -33,14 +33,14 @@ pub fn of_glyph(key: RunKey, form: Glyph) -> u64 {
   hash
 }
 
-// The label has to count, or glyphs with one outline and many labels would share a bucket.
+// The label has to count, or glyphs with one outline and many labels would collide.
 pub fn of_labeled(key: RunKey, form: Glyph, label: Label) -> u64 {
   claim result == labeled_hash(key, form, label)
 
   siphash13(key.bytes, of_glyph(key, form), encode_label(label))
 }
 
-// No part of a point may be left out, or glyphs that differ only there would share a bucket.
+// No part of a point may be left out, or glyphs that differ only there would collide.
 fn encode(points: [Point]) -> List<u8> {
   claim result.size == points.size * point_size
   claim every at, point in points { is_stored_at(result, at * point_size, point) }

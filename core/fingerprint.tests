@@ -25,9 +25,9 @@ test "a key is 16 fresh random bytes" {
 test "glyphs that are crafted to be alike don't share a fingerprint" {
   // These differ in a flag, in where one contour ends, or in their empty and repeated contours.
   var glyphs = small_glyphs(3)
-  for copies in 3..200 {
-    glyphs.push(List.filled(copies, Contour()))
-    glyphs.push(List.filled(copies, [on(0, 0)].list()))
+  for count in 3..200 {
+    glyphs.push(List.filled(count, Contour()))
+    glyphs.push(List.filled(count, [on(0, 0)].list()))
   }
 
   key = new_key()
@@ -47,6 +47,6 @@ test "labels that are crafted to be alike don't share a fingerprint, on any glyp
 
   key = new_key()
   glyphs = small_glyphs(1)
-  hashes = glyphs.flat_map(glyph => labels.map(label => of_labeled(key, glyph, label)))
-  expect Set.of(hashes).size == glyphs.size * labels.size
+  fingerprints = glyphs.flat_map(glyph => labels.map(label => of_labeled(key, glyph, label)))
+  expect Set.of(fingerprints).size == glyphs.size * labels.size
 }

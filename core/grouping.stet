@@ -24,8 +24,8 @@ pub fn group(glyphs: [Glyph], labels: [Label]?, fingerprint_of: pure fn(Form) ->
   claim is_partition(result, glyphs.size)
   claim matches_outlines(result, glyphs, labels)
   claim before is_same_form(a, b) { fingerprint_of(a) == fingerprint_of(b) }
-  claim before sorted_numbers(forms, hashes) {
-    every at, form in forms { hashes.get(at) == fingerprint_of(form) }
+  claim before sorted_numbers(forms, fingerprints) {
+    every at, form in forms { fingerprints.get(at) == fingerprint_of(form) }
   }
 
   claim is_same_form.calls.size <= 2 * glyphs.size
@@ -69,8 +69,8 @@ pub fn group_by_form(
   }
 
   claim before is_same_form(a, b) { fingerprint_of(a) == fingerprint_of(b) }
-  claim before sorted_numbers(forms, hashes) {
-    every at, form in forms { hashes.get(at) == fingerprint_of(form) }
+  claim before sorted_numbers(forms, fingerprints) {
+    every at, form in forms { fingerprints.get(at) == fingerprint_of(form) }
   }
 
   claim is_same_form.calls.size <= 2 * glyphs.size
@@ -117,7 +117,10 @@ fn ranks_of(forms: [Form], fingerprints: [u64]) -> List<Int> {
   }
 
   claim before is_same_form(a, b) { are_listed_alike(forms, fingerprints, a, b) }
-  claim before sorted_numbers(listed, hashes) { listed == forms and hashes == fingerprints }
+  claim before sorted_numbers(given_forms, given_fingerprints) {
+    given_forms == forms and given_fingerprints == fingerprints
+  }
+
   claim is_same_form.calls.size <= forms.size
   claim sorted_numbers.calls.size <= 1
 

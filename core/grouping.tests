@@ -1,12 +1,11 @@
 import random
 import ./model { plain_groups }
-import ./samples { on, similar_labels, small_glyphs }
+import ./samples { colliding_fingerprint, on, similar_labels, small_glyphs }
 
 test "colliding fingerprints neither merge nor split a group" {
   glyphs = small_glyphs(2)
-  bucket_count = each(1, 2, 3)
-  grouping =
-    group(glyphs, none, form => u64(form.contours.sum(points => points.size) % bucket_count))
+  count = each(1, 2, 3)
+  grouping = group(glyphs, none, form => colliding_fingerprint(form.contours, count))
   expect grouping.groups == plain_groups(glyphs)
 }
 

@@ -18,10 +18,11 @@ pub fn canonicalize(glyph: [Contour]) -> Glyph {
 // Whether two glyphs have the same loops, and as many of each. It says what a user means by "the
 // same outline", and doesn't depend on canonical forms.
 pub spec fn same_outline(a: Glyph, b: Glyph) -> Bool {
-  every points in a + b { copies_in(a, points) == copies_in(b, points) }
+  every points in a + b { loop_count(a, points) == loop_count(b, points) }
 }
 
-pub spec fn copies_in(glyph: Glyph, points: [Point]) -> Int {
+// How many of the glyph's contours are this loop.
+pub spec fn loop_count(glyph: Glyph, points: [Point]) -> Int {
   glyph.count(other => same_loop(points, other))
 }
 
@@ -74,21 +75,21 @@ proof fn contours_decide_outline(a: Glyph, b: Glyph) {
   claim is_permutation(canonical_contours(a), canonical_contours(b)) == same_outline(a, b)
 
   prove every points in a + b {
-    copies_in(a, points) == canonical_contours(a).count_of(canonical(points))
-      and copies_in(b, points) == canonical_contours(b).count_of(canonical(points))
+    loop_count(a, points) == canonical_contours(a).count_of(canonical(points))
+      and loop_count(b, points) == canonical_contours(b).count_of(canonical(points))
   } by {
-    copies_are_counted_by_form(a, points)
-    copies_are_counted_by_form(b, points)  // Both glyphs are counted in the same way.
+    loops_are_counted_by_form(a, points)
+    loops_are_counted_by_form(b, points)  // Both glyphs are counted in the same way.
   }
 
   prove canonical_contours(a) + canonical_contours(b) == canonical_contours(a + b)
 }
 
-proof fn copies_are_counted_by_form(glyph: Glyph, points: [Point]) {
-  claim copies_in(glyph, points) == canonical_contours(glyph).count_of(canonical(points))
+proof fn loops_are_counted_by_form(glyph: Glyph, points: [Point]) {
+  claim loop_count(glyph, points) == canonical_contours(glyph).count_of(canonical(points))
 
   if glyph.last() is some(last) {
-    copies_are_counted_by_form(glyph[..glyph.size - 1], points)
+    loops_are_counted_by_form(glyph[..glyph.size - 1], points)
     canonical_decides_loop(points, last)
   }
 }

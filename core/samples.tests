@@ -56,6 +56,11 @@ pub fn similar_labels(count: Size, edit rng: random.Rng) -> List<Label> {
   List.filled_by(count, _ => choices[rng.below(choices.size)])
 }
 
+// Gives one of just `count` fingerprints, so that most forms collide.
+pub fn colliding_fingerprint(form: Glyph, count: Size) -> u64 {
+  u64(form.sum(points => points.size) % count)
+}
+
 // Each source is a contour and a start.
 pub fn recipe_of(
   turn: Turn,

@@ -11,7 +11,7 @@ import ./timing {
 data WrongRecipe { glyph: Int }
 
 // Adds glyphs that repeat the outlines in turn, each stored in a way of its own.
-fn with_copies(outlines: [Glyph], size: Size, edit rng: random.Rng) -> List<Glyph> {
+fn with_repeats(outlines: [Glyph], size: Size, edit rng: random.Rng) -> List<Glyph> {
   var font = copy outlines
   while font.size < size {
     var glyph = copy outlines[font.size % outlines.size]
@@ -63,7 +63,7 @@ fn time_font(
 }
 
 fn time_groups(name: Str, outlines: [Glyph], size: Size, edit rng: random.Rng) {
-  font = with_copies(outlines, size, edit rng)
+  font = with_repeats(outlines, size, edit rng)
   grouping = timed(name, font, time_limit, () => glyphdedup.group_glyphs(font))
   check_groups(grouping.group_of, outlines.size)
 }
@@ -92,7 +92,7 @@ fn time_copies(name: Str, outlines: [Glyph], size: Size, level: Level, edit rng:
 }
 
 // Times a font of the largest size whose glyphs all differ, though only in one respect. They'd all
-// share a bucket if a fingerprint left that out.
+// collide if a fingerprint left that out.
 fn time_alike(name: Str, edit rng: random.Rng, glyph_at: fn(Int) -> Glyph) {
   time_font("alike but for {name}", List.filled_by(max_glyphs, glyph_at), max_glyphs, edit rng)
 }

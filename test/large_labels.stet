@@ -41,7 +41,7 @@ fn main() {
     index => (ordinary[index], [500 + index % 13]),
   )
 
-  // These would share a bucket if a fingerprint left out the outline, or any part of the label.
+  // These would collide if a fingerprint left out the outline, or any part of the label.
   time_labels(
     "merged, with one label",
     merged_glyphs,
