@@ -68,20 +68,20 @@ pub fn group_glyphs(glyphs: [Glyph]) -> Grouping uses Random.bytes {
   claim grouping.is_partition(result, glyphs.size)
   claim grouping.matches_outlines(result, glyphs, none)
 
-  // Under a secret key, a font can't force comparisons: two forms are only compared if the whole
-  // of each has the same fingerprint.
-  claim before grouping.is_same_form(a, b) { share_fingerprint(a, b) }
-  claim before grouping.sorted_numbers(forms, fingerprints) {
-    are_fingerprints(fingerprints, forms)
+  // Under a secret key, a font can't force comparisons: two identities are only compared if the
+  // whole of each has the same fingerprint.
+  claim before grouping.is_same_identity(a, b) { share_fingerprint(a, b) }
+  claim before grouping.sorted_numbers(identities, fingerprints) {
+    are_fingerprints(fingerprints, identities)
   }
 
   // Even under a known key, a call makes at most two tests for each glyph, besides one sort.
-  claim grouping.is_same_form.calls.size <= 2 * glyphs.size
+  claim grouping.is_same_identity.calls.size <= 2 * glyphs.size
   claim grouping.sorted_numbers.calls.size <= 1
-  claim never uses grouping.is_earlier_form except [grouping.sorted_numbers]
+  claim never uses grouping.is_earlier_identity except [grouping.sorted_numbers]
 
   key = new_run_key()
-  grouping.group(glyphs, none, form => fingerprint.of_glyph(key, form.contours))
+  grouping.group(glyphs, none, identity => fingerprint.of_glyph(key, identity.form))
 }
 
 // Is like `group_glyphs`, but glyphs only share a group if their labels have the same numbers in
@@ -93,18 +93,22 @@ pub fn group_labeled_glyphs(glyphs: [Glyph], labels: [Label]) -> Grouping fails 
   claim if succeeds { grouping.matches_outlines(result, glyphs, labels) }
 
   // The fingerprint covers the label too, so a font can't force comparisons with labels either.
-  claim before grouping.is_same_form(a, b) { share_labeled_fingerprint(a, b) }
-  claim before grouping.sorted_numbers(forms, fingerprints) {
-    are_labeled_fingerprints(fingerprints, forms)
+  claim before grouping.is_same_identity(a, b) { share_labeled_fingerprint(a, b) }
+  claim before grouping.sorted_numbers(identities, fingerprints) {
+    are_labeled_fingerprints(fingerprints, identities)
   }
 
-  claim grouping.is_same_form.calls.size <= 2 * glyphs.size
+  claim grouping.is_same_identity.calls.size <= 2 * glyphs.size
   claim grouping.sorted_numbers.calls.size <= 1
-  claim never uses grouping.is_earlier_form except [grouping.sorted_numbers]
+  claim never uses grouping.is_earlier_identity except [grouping.sorted_numbers]
 
   labeling.check_count(labels, glyphs.size)
   key = new_run_key()
-  grouping.group(glyphs, labels, form => fingerprint.of_labeled(key, form.contours, form.label))
+  grouping.group(
+    glyphs,
+    labels,
+    identity => fingerprint.of_labeled(key, identity.form, identity.label),
+  )
 }
 
 // Groups the glyphs that are copies of each other at this level, and gives each one the recipe that
@@ -120,17 +124,17 @@ pub fn find_copies(glyphs: [Glyph], level: Level) -> Copies uses Random.bytes {
   claim copies.has_computed_recipes(result, glyphs, level)
 
   // As in `group_glyphs`, no font can force many comparisons.
-  claim before grouping.is_same_form(a, b) { share_fingerprint(a, b) }
-  claim before grouping.sorted_numbers(forms, fingerprints) {
-    are_fingerprints(fingerprints, forms)
+  claim before grouping.is_same_identity(a, b) { share_fingerprint(a, b) }
+  claim before grouping.sorted_numbers(identities, fingerprints) {
+    are_fingerprints(fingerprints, identities)
   }
 
-  claim grouping.is_same_form.calls.size <= 2 * glyphs.size
+  claim grouping.is_same_identity.calls.size <= 2 * glyphs.size
   claim grouping.sorted_numbers.calls.size <= 1
-  claim never uses grouping.is_earlier_form except [grouping.sorted_numbers]
+  claim never uses grouping.is_earlier_identity except [grouping.sorted_numbers]
 
   key = new_run_key()
-  copies.find(glyphs, none, level, form => fingerprint.of_glyph(key, form.contours))
+  copies.find(glyphs, none, level, identity => fingerprint.of_glyph(key, identity.form))
 }
 
 // Is like `find_copies`, but glyphs only share a group if their labels are equal, as in
@@ -147,18 +151,23 @@ pub fn find_labeled_copies(glyphs: [Glyph], labels: [Label], level: Level) -> Co
   claim if succeeds { copies.has_computed_recipes(result, glyphs, level) }
 
   // As in `group_labeled_glyphs`, no font can force many comparisons.
-  claim before grouping.is_same_form(a, b) { share_labeled_fingerprint(a, b) }
-  claim before grouping.sorted_numbers(forms, fingerprints) {
-    are_labeled_fingerprints(fingerprints, forms)
+  claim before grouping.is_same_identity(a, b) { share_labeled_fingerprint(a, b) }
+  claim before grouping.sorted_numbers(identities, fingerprints) {
+    are_labeled_fingerprints(fingerprints, identities)
   }
 
-  claim grouping.is_same_form.calls.size <= 2 * glyphs.size
+  claim grouping.is_same_identity.calls.size <= 2 * glyphs.size
   claim grouping.sorted_numbers.calls.size <= 1
-  claim never uses grouping.is_earlier_form except [grouping.sorted_numbers]
+  claim never uses grouping.is_earlier_identity except [grouping.sorted_numbers]
 
   labeling.check_count(labels, glyphs.size)
   key = new_run_key()
-  copies.find(glyphs, labels, level, form => fingerprint.of_labeled(key, form.contours, form.label))
+  copies.find(
+    glyphs,
+    labels,
+    level,
+    identity => fingerprint.of_labeled(key, identity.form, identity.label),
+  )
 }
 
 // Returns the glyph that the recipe makes from this one. Point k of each contour is point start + k
@@ -210,39 +219,38 @@ pub fn glyph_fingerprint(key: RunKey, glyph: [Contour]) -> u64 {
 
 // The rest of this file is only for the proofs.
 
-// Whether two forms have the same fingerprint, under a key that's made of the random bytes that
-// this call drew.
-spec fn share_fingerprint(a: grouping.Form, b: grouping.Form) -> Bool {
+// Whether two identities have the same fingerprint, under a key that's made of the random bytes
+// that this call drew.
+spec fn share_fingerprint(a: grouping.Identity, b: grouping.Identity) -> Bool {
   last Random.bytes returned drawn
     and last new_run_key returned key
     and fingerprint.is_made_of(key, drawn)
-    and fingerprint.of_glyph(key, a.contours) == fingerprint.of_glyph(key, b.contours)
+    and fingerprint.of_glyph(key, a.form) == fingerprint.of_glyph(key, b.form)
 }
 
-spec fn share_labeled_fingerprint(a: grouping.Form, b: grouping.Form) -> Bool {
+spec fn share_labeled_fingerprint(a: grouping.Identity, b: grouping.Identity) -> Bool {
   last Random.bytes returned drawn
     and last new_run_key returned key
     and fingerprint.is_made_of(key, drawn)
-    and fingerprint.of_labeled(key, a.contours, a.label)
-      == fingerprint.of_labeled(key, b.contours, b.label)
+    and fingerprint.of_labeled(key, a.form, a.label) == fingerprint.of_labeled(key, b.form, b.label)
 }
 
-// Whether these are the forms' fingerprints under that key. `sorted_numbers` claims that it only
-// compares forms whose fingerprints are equal.
-spec fn are_fingerprints(fingerprints: [u64], forms: [grouping.Form]) -> Bool {
+// Whether these are the identities' fingerprints under that key. `sorted_numbers` claims that it
+// only compares identities whose fingerprints are equal.
+spec fn are_fingerprints(fingerprints: [u64], identities: [grouping.Identity]) -> Bool {
   last Random.bytes returned drawn
     and last new_run_key returned key
     and fingerprint.is_made_of(key, drawn)
-    and every at, form in forms {
-      fingerprints.get(at) == fingerprint.of_glyph(key, form.contours)
+    and every at, identity in identities {
+      fingerprints.get(at) == fingerprint.of_glyph(key, identity.form)
     }
 }
 
-spec fn are_labeled_fingerprints(fingerprints: [u64], forms: [grouping.Form]) -> Bool {
+spec fn are_labeled_fingerprints(fingerprints: [u64], identities: [grouping.Identity]) -> Bool {
   last Random.bytes returned drawn
     and last new_run_key returned key
     and fingerprint.is_made_of(key, drawn)
-    and every at, form in forms {
-      fingerprints.get(at) == fingerprint.of_labeled(key, form.contours, form.label)
+    and every at, identity in identities {
+      fingerprints.get(at) == fingerprint.of_labeled(key, identity.form, identity.label)
     }
 }

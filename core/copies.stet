@@ -1,6 +1,6 @@
 // Groups the glyphs that are copies of each other, and gives each one a recipe.
 
-import ./grouping { Form, Grouping, group_by_form, is_partition }
+import ./grouping { Grouping, Identity, group_by_form, is_partition }
 import ./labeling { Label, has_count, same_label }
 import ./matching { least_form_decides_copy, recipe_between }
 import ./pose {
@@ -20,19 +20,19 @@ pub fn find(
   glyphs: [Glyph],
   labels: [Label]?,
   level: Level,
-  fingerprint_of: pure fn(Form) -> u64,
+  fingerprint_of: pure fn(Identity) -> u64,
 ) -> Copies {
   proved require has_count(labels, glyphs.size)
   claim is_partition(result.grouping, glyphs.size)
   claim matches_copies(result.grouping, glyphs, labels, level)
   claim rebuilds_all(result, glyphs, level)
   claim has_computed_recipes(result, glyphs, level)
-  claim before grouping.is_same_form(a, b) { fingerprint_of(a) == fingerprint_of(b) }
-  claim before grouping.sorted_numbers(forms, fingerprints) {
-    every at, form in forms { fingerprints.get(at) == fingerprint_of(form) }
+  claim before grouping.is_same_identity(a, b) { fingerprint_of(a) == fingerprint_of(b) }
+  claim before grouping.sorted_numbers(identities, fingerprints) {
+    every at, identity in identities { fingerprints.get(at) == fingerprint_of(identity) }
   }
 
-  claim grouping.is_same_form.calls.size <= 2 * glyphs.size
+  claim grouping.is_same_identity.calls.size <= 2 * glyphs.size
   claim grouping.sorted_numbers.calls.size <= 1
 
   found = group_by_form(glyphs, labels, glyph => least_form(glyph, level), fingerprint_of)

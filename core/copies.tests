@@ -19,7 +19,7 @@ test "colliding fingerprints change no group and no recipe" {
   count = each(1, 3)
   var rng = random.new(1)
   glyphs = font_of(List.filled_by(60, _ => symmetric_glyph(edit rng)), edit rng)
-  copies = find(glyphs, none, level, form => colliding_fingerprint(form.contours, count))
+  copies = find(glyphs, none, level, identity => colliding_fingerprint(identity.form, count))
   expect copies == plain_copies(glyphs, level)
 }
 
@@ -40,7 +40,7 @@ test "a font gets the model's answer, and each recipe gives back its glyph" (
 ) {
   var rng = random.new(seed)
   glyphs = font_of(outlines, edit rng)
-  copies = find(glyphs, none, level, form => u64(form.contours.size))
+  copies = find(glyphs, none, level, identity => u64(identity.form.size))
   expect copies == plain_copies(glyphs, level)
   for members in copies.grouping.groups {
     for index in members {

@@ -13,22 +13,27 @@ pub data Grouping {
   group_of: List<Int>,
 }
 
-// What the glyphs of one group have in common.
-pub data Form { contours: Glyph, label: Label }
+// What the glyphs of one group have in common. A form is only contours, written in a way that's the
+// same for all the glyphs that match.
+pub data Identity { form: Glyph, label: Label }
 
-Form is Ordered
+Identity is Ordered
 
 // Groups the glyphs that have the same outline and the same label.
-pub fn group(glyphs: [Glyph], labels: [Label]?, fingerprint_of: pure fn(Form) -> u64) -> Grouping {
+pub fn group(
+  glyphs: [Glyph],
+  labels: [Label]?,
+  fingerprint_of: pure fn(Identity) -> u64,
+) -> Grouping {
   proved require has_count(labels, glyphs.size)
   claim is_partition(result, glyphs.size)
   claim matches_outlines(result, glyphs, labels)
-  claim before is_same_form(a, b) { fingerprint_of(a) == fingerprint_of(b) }
-  claim before sorted_numbers(forms, fingerprints) {
-    every at, form in forms { fingerprints.get(at) == fingerprint_of(form) }
+  claim before is_same_identity(a, b) { fingerprint_of(a) == fingerprint_of(b) }
+  claim before sorted_numbers(identities, fingerprints) {
+    every at, identity in identities { fingerprints.get(at) == fingerprint_of(identity) }
   }
 
-  claim is_same_form.calls.size <= 2 * glyphs.size
+  claim is_same_identity.calls.size <= 2 * glyphs.size
   claim sorted_numbers.calls.size <= 1
 
   grouping = group_by_form(glyphs, labels, glyph => outline.canonicalize(glyph), fingerprint_of)
@@ -57,7 +62,7 @@ pub fn group_by_form(
   glyphs: [Glyph],
   labels: [Label]?,
   form_of: pure fn(Glyph) -> Glyph,
-  fingerprint_of: pure fn(Form) -> u64,
+  fingerprint_of: pure fn(Identity) -> u64,
 ) -> Grouping {
   proved require has_count(labels, glyphs.size)
   claim is_partition(result, glyphs.size)
@@ -68,112 +73,122 @@ pub fn group_by_form(
     }
   }
 
-  claim before is_same_form(a, b) { fingerprint_of(a) == fingerprint_of(b) }
-  claim before sorted_numbers(forms, fingerprints) {
-    every at, form in forms { fingerprints.get(at) == fingerprint_of(form) }
+  claim before is_same_identity(a, b) { fingerprint_of(a) == fingerprint_of(b) }
+  claim before sorted_numbers(identities, fingerprints) {
+    every at, identity in identities { fingerprints.get(at) == fingerprint_of(identity) }
   }
 
-  claim is_same_form.calls.size <= 2 * glyphs.size
+  claim is_same_identity.calls.size <= 2 * glyphs.size
   claim sorted_numbers.calls.size <= 1
 
   var grouping = Grouping { groups: [], group_of: [] }
   grouping.group_of.reserve(glyphs.size)
 
-  // These have a form and a fingerprint for each group.
-  var forms = List<Form>(), lookup = Lookup.new(glyphs.size)
+  // These have an identity and a fingerprint for each group.
+  var identities = List<Identity>(), lookup = Lookup.new(glyphs.size)
   for index, glyph in glyphs {
-    invariant is_partition(grouping, index) and forms.size == grouping.groups.size
+    invariant is_partition(grouping, index) and identities.size == grouping.groups.size
     invariant every done in 0..index {
-      forms[grouping.group_of[done]].contours == form_of(glyphs[done])
-        and forms[grouping.group_of[done]].label == label_at(labels, done)
+      identities[grouping.group_of[done]].form == form_of(glyphs[done])
+        and identities[grouping.group_of[done]].label == label_at(labels, done)
     }
 
-    invariant lookup.fingerprints.size == forms.size
-    invariant every number, form in forms { lookup.fingerprints[number] == fingerprint_of(form) }
-    invariant is_same_form.calls.size <= index
+    invariant lookup.fingerprints.size == identities.size
+    invariant every number, identity in identities {
+      lookup.fingerprints[number] == fingerprint_of(identity)
+    }
 
-    form = Form { contours: form_of(glyph), label: label_at(labels, index) }
-    fingerprint = fingerprint_of(form)
-    if lookup.find(fingerprint) is some(number) and is_same_form(forms[number], form) {
+    invariant is_same_identity.calls.size <= index
+
+    identity = Identity { form: form_of(glyph), label: label_at(labels, index) }
+    fingerprint = fingerprint_of(identity)
+    if lookup.find(fingerprint) is some(number) and is_same_identity(identities[number], identity) {
       grouping.add(number)
     } else {
       lookup.push(fingerprint)
-      grouping.add(forms.size)
-      forms.push(form)
+      grouping.add(identities.size)
+      identities.push(identity)
     }
   }
 
-  if lookup.is_complete { grouping } else { grouping.joined(ranks_of(forms, lookup.fingerprints)) }
+  if lookup.is_complete {
+    grouping
+  } else {
+    grouping.joined(ranks_of(identities, lookup.fingerprints))
+  }
 }
 
-// Gives each form the place in sorted order of the first one that's equal to it.
-fn ranks_of(forms: [Form], fingerprints: [u64]) -> List<Int> {
-  proved require fingerprints.size == forms.size
-  claim result.size == forms.size and every rank in result { 0 <= rank < forms.size }
-  claim every a in 0..forms.size {
-    every b in 0..forms.size {
-      (result[a] == result[b]) == are_same(forms, fingerprints, a, b)
+// Gives each identity the place in sorted order of the first one that's equal to it.
+fn ranks_of(identities: [Identity], fingerprints: [u64]) -> List<Int> {
+  proved require fingerprints.size == identities.size
+  claim result.size == identities.size and every rank in result { 0 <= rank < identities.size }
+  claim every a in 0..identities.size {
+    every b in 0..identities.size {
+      (result[a] == result[b]) == are_same(identities, fingerprints, a, b)
     }
   }
 
-  claim before is_same_form(a, b) { are_listed_alike(forms, fingerprints, a, b) }
-  claim before sorted_numbers(given_forms, given_fingerprints) {
-    given_forms == forms and given_fingerprints == fingerprints
+  claim before is_same_identity(a, b) { are_listed_alike(identities, fingerprints, a, b) }
+  claim before sorted_numbers(given_identities, given_fingerprints) {
+    given_identities == identities and given_fingerprints == fingerprints
   }
 
-  claim is_same_form.calls.size <= forms.size
+  claim is_same_identity.calls.size <= identities.size
   claim sorted_numbers.calls.size <= 1
 
-  order = sorted_numbers(forms, fingerprints)
-  proof each_number_comes_once(order, forms.size)
-  var ranks = List.filled(forms.size, 0)
+  order = sorted_numbers(identities, fingerprints)
+  proof each_number_comes_once(order, identities.size)
+  var ranks = List.filled(identities.size, 0)
   for at, number in order {
-    invariant is_same_form.calls.size <= at
+    invariant is_same_identity.calls.size <= at
     invariant every i in 0..at { 0 <= ranks[order[i]] <= i }
     invariant every i in 0..at {
       every j in 0..at {
-        (ranks[order[i]] == ranks[order[j]]) == are_same(forms, fingerprints, order[i], order[j])
+        (ranks[order[i]] == ranks[order[j]])
+          == are_same(identities, fingerprints, order[i], order[j])
       }
     }
 
-    proof if at > 0 { nothing_comes_between(forms, fingerprints, order, at) }
+    proof if at > 0 { nothing_comes_between(identities, fingerprints, order, at) }
     ranks[number] = at
     previous = order.get(at - 1) else continue
     if fingerprints[previous] != fingerprints[number] { continue }
-    if is_same_form(forms[previous], forms[number]) { ranks[number] = ranks[previous] }
+    if is_same_identity(identities[previous], identities[number]) {
+      ranks[number] = ranks[previous]
+    }
   }
 
   ranks
 }
 
-// Numbers the forms from 0, and sorts the numbers by fingerprint and then by form.
-fn sorted_numbers(forms: [Form], fingerprints: [u64]) -> List<Int> {
-  proved require fingerprints.size == forms.size
-  claim is_permutation(result, range_list(0, forms.size))
-  claim result.sorted((a, b) => comes_before(forms, fingerprints, a, b))
-  claim before is_earlier_form(a, b) { are_listed_alike(forms, fingerprints, a, b) }
+// Numbers the identities from 0, and sorts the numbers by fingerprint and then by identity.
+fn sorted_numbers(identities: [Identity], fingerprints: [u64]) -> List<Int> {
+  proved require fingerprints.size == identities.size
+  claim is_permutation(result, range_list(0, identities.size))
+  claim result.sorted((a, b) => comes_before(identities, fingerprints, a, b))
+  claim before is_earlier_identity(a, b) { are_listed_alike(identities, fingerprints, a, b) }
 
-  var numbers = List.filled_by(forms.size, number => number)
-  prove numbers == range_list(0, forms.size)
-  proof order_is_valid(forms, fingerprints, numbers)
-  numbers.sort_with((a, b) => is_before(forms, fingerprints, a, b))
+  var numbers = List.filled_by(identities.size, number => number)
+  prove numbers == range_list(0, identities.size)
+  proof order_is_valid(identities, fingerprints, numbers)
+  numbers.sort_with((a, b) => is_before(identities, fingerprints, a, b))
   numbers
 }
 
-fn is_before(forms: [Form], fingerprints: [u64], a: Int, b: Int) -> Bool {
-  require fingerprints.size == forms.size, 0 <= a < forms.size, 0 <= b < forms.size
-  claim result == comes_before(forms, fingerprints, a, b)
-  claim before is_earlier_form(x, y) { are_listed_alike(forms, fingerprints, x, y) }
+fn is_before(identities: [Identity], fingerprints: [u64], a: Int, b: Int) -> Bool {
+  require fingerprints.size == identities.size, 0 <= a < identities.size, 0 <= b < identities.size
+  claim result == comes_before(identities, fingerprints, a, b)
+  claim before is_earlier_identity(x, y) { are_listed_alike(identities, fingerprints, x, y) }
 
   if fingerprints[a] != fingerprints[b] { return fingerprints[a] < fingerprints[b] }
-  is_earlier_form(forms[a], forms[b])
+  is_earlier_identity(identities[a], identities[b])
 }
 
 // Comparisons are what colliding fingerprints cost. Make them all in these two, where claims can
 // see them.
-fn is_same_form(a: Form, b: Form) -> Bool { a == b }
+fn is_same_identity(a: Identity, b: Identity) -> Bool { a == b }
 
-fn is_earlier_form(a: Form, b: Form) -> Bool { a < b }
+fn is_earlier_identity(a: Identity, b: Identity) -> Bool { a < b }
 
 // Joins the groups that have the same rank.
 fn Grouping.joined(self, ranks: [Int]) -> Grouping {
@@ -219,20 +234,20 @@ fn Grouping.add(edit self, number: Int) {
 
 // The rest of this file is only for the proofs.
 
-spec fn are_same(forms: [Form], fingerprints: [u64], a: Int, b: Int) -> Bool {
-  fingerprints.get(a) == fingerprints.get(b) and forms.get(a) == forms.get(b)
+spec fn are_same(identities: [Identity], fingerprints: [u64], a: Int, b: Int) -> Bool {
+  fingerprints.get(a) == fingerprints.get(b) and identities.get(a) == identities.get(b)
 }
 
-spec fn comes_before(forms: [Form], fingerprints: [u64], a: Int, b: Int) -> Bool {
+spec fn comes_before(identities: [Identity], fingerprints: [u64], a: Int, b: Int) -> Bool {
   opaque
 
-  0 <= a < forms.size
-    and 0 <= b < forms.size
-    and fingerprints.size == forms.size
+  0 <= a < identities.size
+    and 0 <= b < identities.size
+    and fingerprints.size == identities.size
     and if fingerprints[a] != fingerprints[b] {
       fingerprints[a] < fingerprints[b]
     } else {
-      forms[a] < forms[b]
+      identities[a] < identities[b]
     }
 }
 
@@ -244,28 +259,34 @@ proof fn each_number_comes_once(order: [Int], count: Int) {
 }
 
 // A sort needs this. Without it, the prover only finds it by a long search.
-proof fn order_is_valid(forms: [Form], fingerprints: [u64], numbers: [Int]) {
-  require fingerprints.size == forms.size, every number in numbers { 0 <= number < forms.size }
-  claim is_strict_weak_order(numbers, (a, b) => comes_before(forms, fingerprints, a, b))
+proof fn order_is_valid(identities: [Identity], fingerprints: [u64], numbers: [Int]) {
+  require fingerprints.size == identities.size,
+    every number in numbers { 0 <= number < identities.size }
+  claim is_strict_weak_order(numbers, (a, b) => comes_before(identities, fingerprints, a, b))
 }
 
-// In sorted order, equal forms are next to each other.
-proof fn nothing_comes_between(forms: [Form], fingerprints: [u64], order: [Int], at: Int) {
-  require fingerprints.size == forms.size, 0 < at < order.size
-  require every number in order { 0 <= number < forms.size }
-  require order.sorted((a, b) => comes_before(forms, fingerprints, a, b))
+// In sorted order, equal identities are next to each other.
+proof fn nothing_comes_between(identities: [Identity], fingerprints: [u64], order: [Int], at: Int) {
+  require fingerprints.size == identities.size, 0 < at < order.size
+  require every number in order { 0 <= number < identities.size }
+  require order.sorted((a, b) => comes_before(identities, fingerprints, a, b))
   claim every earlier in 0..at {
-    if are_same(forms, fingerprints, order[earlier], order[at]) {
-      are_same(forms, fingerprints, order[at - 1], order[at])
+    if are_same(identities, fingerprints, order[earlier], order[at]) {
+      are_same(identities, fingerprints, order[at - 1], order[at])
     }
   }
 }
 
-// Whether both forms are listed, with the same fingerprint.
-spec fn are_listed_alike(forms: [Form], fingerprints: [u64], a: Form, b: Form) -> Bool {
-  any i in 0..forms.size {
-    any j in 0..forms.size {
-      forms[i] == a and forms[j] == b and fingerprints.get(i) == fingerprints.get(j)
+// Whether both identities are listed, with the same fingerprint.
+spec fn are_listed_alike(
+  identities: [Identity],
+  fingerprints: [u64],
+  a: Identity,
+  b: Identity,
+) -> Bool {
+  any i in 0..identities.size {
+    any j in 0..identities.size {
+      identities[i] == a and identities[j] == b and fingerprints.get(i) == fingerprints.get(j)
     }
   }
 }

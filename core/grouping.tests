@@ -5,7 +5,7 @@ import ./samples { colliding_fingerprint, on, similar_labels, small_glyphs }
 test "colliding fingerprints neither merge nor split a group" {
   glyphs = small_glyphs(2)
   count = each(1, 2, 3)
-  grouping = group(glyphs, none, form => colliding_fingerprint(form.contours, count))
+  grouping = group(glyphs, none, identity => colliding_fingerprint(identity.form, count))
   expect grouping.groups == plain_groups(glyphs)
 }
 
@@ -25,8 +25,8 @@ test "any fingerprints give the model's groups, wherever the repeats and collisi
   outlines = small_glyphs(1)
   glyphs = picks.map(pick => outlines[Int(pick) % outlines.size])
   labels = similar_labels(glyphs.size, edit rng)
-  grouping = group(glyphs, labels, form => {
-    fingerprints[form.contours.sum(points => points.size) + form.label.size]
+  grouping = group(glyphs, labels, identity => {
+    fingerprints[identity.form.sum(points => points.size) + identity.label.size]
   })
 
   expect grouping.groups == plain_groups(glyphs, labels)
@@ -34,7 +34,7 @@ test "any fingerprints give the model's groups, wherever the repeats and collisi
 
 test "fingerprints that differ but overfill the table don't split a group" {
   dots: List<Glyph> = List.filled_by(600, at => [[on(i32(at % 300), 0)]])
-  grouping = group(dots, none, form => u64(form.contours[0][0].x) << 32)
+  grouping = group(dots, none, identity => u64(identity.form[0][0].x) << 32)
   expect grouping.group_of == List.filled_by(600, at => at % 300)
 }
 

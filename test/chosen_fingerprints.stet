@@ -3,7 +3,7 @@
 
 import random
 import ../core/copies
-import ../core/grouping { Form }
+import ../core/grouping { Identity }
 import ../core/labeling { Label }
 import ../core/pose { Level }
 import ../core/shape { Glyph }
@@ -40,9 +40,9 @@ table fingerprint_for(crowding: Crowding, number: u64) -> u64 {
 }
 
 // A drawn glyph has a number, which is in its label or else is the length of its one line.
-fn number_of(form: Form) -> u64 {
-  if form.label is [number] { return u64.wrap(number) }
-  [[a, b]] = form.contours else return 0
+fn number_of(identity: Identity) -> u64 {
+  if identity.label is [number] { return u64.wrap(number) }
+  [[a, b]] = identity.form else return 0
   u64((Int(a.x) - Int(b.x)).abs() + (Int(a.y) - Int(b.y)).abs())
 }
 
@@ -58,13 +58,13 @@ fn time_font(
   require if labels is some(given) { given.size == font.size }
 
   found = timed(name, font, time_limit, () => {
-    grouping.group(font, labels, form => fingerprint_for(crowding, number_of(form)))
+    grouping.group(font, labels, identity => fingerprint_for(crowding, number_of(identity)))
   })
 
   check_groups(found.group_of, count)
 
   with_recipes = timed("{name}, finding {level.name} copies", font, copies_time_limit, () => {
-    copies.find(font, labels, level, form => fingerprint_for(crowding, number_of(form)))
+    copies.find(font, labels, level, identity => fingerprint_for(crowding, number_of(identity)))
   })
 
   check_groups(with_recipes.grouping.group_of, count)
