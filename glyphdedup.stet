@@ -8,11 +8,14 @@ must terminate
 
 import ./core/contour
 import ./core/copies
+import ./core/dedup
 import ./core/fingerprint
 import ./core/grouping
+import ./core/identity
 import ./core/labeling
 import ./core/outline
 import ./core/pose
+import ./core/ranking
 import ./core/recipe { can_follow, follow, makes }
 import ./core/shape
 
@@ -66,22 +69,22 @@ pub type Misfit = recipe.Misfit
 // the result. Store the first glyph of each group as you passed it, and point the rest at that one.
 pub fn group_glyphs(glyphs: [Glyph]) -> Grouping uses Random.bytes {
   claim grouping.is_partition(result, glyphs.size)
-  claim grouping.matches_outlines(result, glyphs, none)
+  claim dedup.matches_outlines(result, glyphs, none)
 
   // Under a secret key, a font can't force comparisons: two identities are only compared if the
   // whole of each has the same fingerprint.
-  claim before grouping.is_same_identity(a, b) { share_fingerprint(a, b) }
-  claim before grouping.sorted_numbers(identities, fingerprints) {
+  claim before identity.is_same_identity(a, b) { share_fingerprint(a, b) }
+  claim before ranking.sorted_numbers(identities, fingerprints) {
     are_fingerprints(fingerprints, identities)
   }
 
   // Even under a known key, a call makes at most two tests for each glyph, besides one sort.
-  claim grouping.is_same_identity.calls.size <= 2 * glyphs.size
-  claim grouping.sorted_numbers.calls.size <= 1
-  claim never uses grouping.is_earlier_identity except [grouping.sorted_numbers]
+  claim identity.is_same_identity.calls.size <= 2 * glyphs.size
+  claim ranking.sorted_numbers.calls.size <= 1
+  claim never uses identity.is_earlier_identity except [ranking.sorted_numbers]
 
   key = new_run_key()
-  grouping.group(glyphs, none, identity => fingerprint.of_glyph(key, identity.form))
+  dedup.group_by_outline(glyphs, none, identity => fingerprint.of_glyph(key, identity.form))
 }
 
 // Is like `group_glyphs`, but glyphs only share a group if their labels have the same numbers in
@@ -90,21 +93,21 @@ pub fn group_labeled_glyphs(glyphs: [Glyph], labels: [Label]) -> Grouping fails 
     uses Random.bytes {
   claim succeeds == (labels.size == glyphs.size)
   claim if succeeds { grouping.is_partition(result, glyphs.size) }
-  claim if succeeds { grouping.matches_outlines(result, glyphs, labels) }
+  claim if succeeds { dedup.matches_outlines(result, glyphs, labels) }
 
   // The fingerprint covers the label too, so a font can't force comparisons with labels either.
-  claim before grouping.is_same_identity(a, b) { share_labeled_fingerprint(a, b) }
-  claim before grouping.sorted_numbers(identities, fingerprints) {
+  claim before identity.is_same_identity(a, b) { share_labeled_fingerprint(a, b) }
+  claim before ranking.sorted_numbers(identities, fingerprints) {
     are_labeled_fingerprints(fingerprints, identities)
   }
 
-  claim grouping.is_same_identity.calls.size <= 2 * glyphs.size
-  claim grouping.sorted_numbers.calls.size <= 1
-  claim never uses grouping.is_earlier_identity except [grouping.sorted_numbers]
+  claim identity.is_same_identity.calls.size <= 2 * glyphs.size
+  claim ranking.sorted_numbers.calls.size <= 1
+  claim never uses identity.is_earlier_identity except [ranking.sorted_numbers]
 
   labeling.check_count(labels, glyphs.size)
   key = new_run_key()
-  grouping.group(
+  dedup.group_by_outline(
     glyphs,
     labels,
     identity => fingerprint.of_labeled(key, identity.form, identity.label),
@@ -124,14 +127,14 @@ pub fn find_copies(glyphs: [Glyph], level: Level) -> Copies uses Random.bytes {
   claim copies.has_computed_recipes(result, glyphs, level)
 
   // As in `group_glyphs`, no font can force many comparisons.
-  claim before grouping.is_same_identity(a, b) { share_fingerprint(a, b) }
-  claim before grouping.sorted_numbers(identities, fingerprints) {
+  claim before identity.is_same_identity(a, b) { share_fingerprint(a, b) }
+  claim before ranking.sorted_numbers(identities, fingerprints) {
     are_fingerprints(fingerprints, identities)
   }
 
-  claim grouping.is_same_identity.calls.size <= 2 * glyphs.size
-  claim grouping.sorted_numbers.calls.size <= 1
-  claim never uses grouping.is_earlier_identity except [grouping.sorted_numbers]
+  claim identity.is_same_identity.calls.size <= 2 * glyphs.size
+  claim ranking.sorted_numbers.calls.size <= 1
+  claim never uses identity.is_earlier_identity except [ranking.sorted_numbers]
 
   key = new_run_key()
   copies.find(glyphs, none, level, identity => fingerprint.of_glyph(key, identity.form))
@@ -151,14 +154,14 @@ pub fn find_labeled_copies(glyphs: [Glyph], labels: [Label], level: Level) -> Co
   claim if succeeds { copies.has_computed_recipes(result, glyphs, level) }
 
   // As in `group_labeled_glyphs`, no font can force many comparisons.
-  claim before grouping.is_same_identity(a, b) { share_labeled_fingerprint(a, b) }
-  claim before grouping.sorted_numbers(identities, fingerprints) {
+  claim before identity.is_same_identity(a, b) { share_labeled_fingerprint(a, b) }
+  claim before ranking.sorted_numbers(identities, fingerprints) {
     are_labeled_fingerprints(fingerprints, identities)
   }
 
-  claim grouping.is_same_identity.calls.size <= 2 * glyphs.size
-  claim grouping.sorted_numbers.calls.size <= 1
-  claim never uses grouping.is_earlier_identity except [grouping.sorted_numbers]
+  claim identity.is_same_identity.calls.size <= 2 * glyphs.size
+  claim ranking.sorted_numbers.calls.size <= 1
+  claim never uses identity.is_earlier_identity except [ranking.sorted_numbers]
 
   labeling.check_count(labels, glyphs.size)
   key = new_run_key()
@@ -221,14 +224,14 @@ pub fn glyph_fingerprint(key: RunKey, glyph: [Contour]) -> u64 {
 
 // Whether two identities have the same fingerprint, under a key that's made of the random bytes
 // that this call drew.
-spec fn share_fingerprint(a: grouping.Identity, b: grouping.Identity) -> Bool {
+spec fn share_fingerprint(a: identity.Identity, b: identity.Identity) -> Bool {
   last Random.bytes returned drawn
     and last new_run_key returned key
     and fingerprint.is_made_of(key, drawn)
     and fingerprint.of_glyph(key, a.form) == fingerprint.of_glyph(key, b.form)
 }
 
-spec fn share_labeled_fingerprint(a: grouping.Identity, b: grouping.Identity) -> Bool {
+spec fn share_labeled_fingerprint(a: identity.Identity, b: identity.Identity) -> Bool {
   last Random.bytes returned drawn
     and last new_run_key returned key
     and fingerprint.is_made_of(key, drawn)
@@ -237,7 +240,7 @@ spec fn share_labeled_fingerprint(a: grouping.Identity, b: grouping.Identity) ->
 
 // Whether these are the identities' fingerprints under that key. `sorted_numbers` claims that it
 // only compares identities whose fingerprints are equal.
-spec fn are_fingerprints(fingerprints: [u64], identities: [grouping.Identity]) -> Bool {
+spec fn are_fingerprints(fingerprints: [u64], identities: [identity.Identity]) -> Bool {
   last Random.bytes returned drawn
     and last new_run_key returned key
     and fingerprint.is_made_of(key, drawn)
@@ -246,7 +249,7 @@ spec fn are_fingerprints(fingerprints: [u64], identities: [grouping.Identity]) -
     }
 }
 
-spec fn are_labeled_fingerprints(fingerprints: [u64], identities: [grouping.Identity]) -> Bool {
+spec fn are_labeled_fingerprints(fingerprints: [u64], identities: [identity.Identity]) -> Bool {
   last Random.bytes returned drawn
     and last new_run_key returned key
     and fingerprint.is_made_of(key, drawn)

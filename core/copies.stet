@@ -1,11 +1,14 @@
 // Groups the glyphs that are copies of each other, and gives each one a recipe.
 
-import ./grouping { Grouping, Identity, group_by_form, is_partition }
+import ./dedup { group_by_form }
+import ./grouping { Grouping, is_partition }
+import ./identity { Identity }
 import ./labeling { Label, has_count, same_label }
 import ./matching { least_form_decides_copy, recipe_between }
 import ./pose {
   Level, is_at_level, is_copy, least_among, least_form, pose_count, same_least_has_matching_pose,
 }
+import ./ranking
 import ./recipe { Recipe, Source, makes }
 import ./shape { Glyph }
 
@@ -27,13 +30,13 @@ pub fn find(
   claim matches_copies(result.grouping, glyphs, labels, level)
   claim rebuilds_all(result, glyphs, level)
   claim has_computed_recipes(result, glyphs, level)
-  claim before grouping.is_same_identity(a, b) { fingerprint_of(a) == fingerprint_of(b) }
-  claim before grouping.sorted_numbers(identities, fingerprints) {
+  claim before identity.is_same_identity(a, b) { fingerprint_of(a) == fingerprint_of(b) }
+  claim before ranking.sorted_numbers(identities, fingerprints) {
     every at, identity in identities { fingerprints.get(at) == fingerprint_of(identity) }
   }
 
-  claim grouping.is_same_identity.calls.size <= 2 * glyphs.size
-  claim grouping.sorted_numbers.calls.size <= 1
+  claim identity.is_same_identity.calls.size <= 2 * glyphs.size
+  claim ranking.sorted_numbers.calls.size <= 1
 
   found = group_by_form(glyphs, labels, glyph => least_form(glyph, level), fingerprint_of)
 

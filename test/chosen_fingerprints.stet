@@ -3,7 +3,8 @@
 
 import random
 import ../core/copies
-import ../core/grouping { Identity }
+import ../core/dedup
+import ../core/identity { Identity }
 import ../core/labeling { Label }
 import ../core/pose { Level }
 import ../core/shape { Glyph }
@@ -58,7 +59,7 @@ fn time_font(
   require if labels is some(given) { given.size == font.size }
 
   found = timed(name, font, time_limit, () => {
-    grouping.group(font, labels, identity => fingerprint_for(crowding, number_of(identity)))
+    dedup.group_by_outline(font, labels, identity => fingerprint_for(crowding, number_of(identity)))
   })
 
   check_groups(found.group_of, count)

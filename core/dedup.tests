@@ -5,7 +5,7 @@ import ./samples { colliding_fingerprint, on, similar_labels, small_glyphs }
 test "colliding fingerprints neither merge nor split a group" {
   glyphs = small_glyphs(2)
   count = each(1, 2, 3)
-  grouping = group(glyphs, none, identity => colliding_fingerprint(identity.form, count))
+  grouping = group_by_outline(glyphs, none, identity => colliding_fingerprint(identity.form, count))
   expect grouping.groups == plain_groups(glyphs)
 }
 
@@ -13,7 +13,7 @@ test "colliding fingerprints don't merge glyphs whose labels differ" {
   var rng = random.new(1)
   glyphs = small_glyphs(2)
   labels = similar_labels(glyphs.size, edit rng)
-  expect group(glyphs, labels, _ => 0).groups == plain_groups(glyphs, labels)
+  expect group_by_outline(glyphs, labels, _ => 0).groups == plain_groups(glyphs, labels)
 }
 
 test "any fingerprints give the model's groups, wherever the repeats and collisions fall" (
@@ -25,7 +25,7 @@ test "any fingerprints give the model's groups, wherever the repeats and collisi
   outlines = small_glyphs(1)
   glyphs = picks.map(pick => outlines[Int(pick) % outlines.size])
   labels = similar_labels(glyphs.size, edit rng)
-  grouping = group(glyphs, labels, identity => {
+  grouping = group_by_outline(glyphs, labels, identity => {
     fingerprints[identity.form.sum(points => points.size) + identity.label.size]
   })
 
@@ -34,7 +34,7 @@ test "any fingerprints give the model's groups, wherever the repeats and collisi
 
 test "fingerprints that differ but overfill the table don't split a group" {
   dots: List<Glyph> = List.filled_by(600, at => [[on(i32(at % 300), 0)]])
-  grouping = group(dots, none, identity => u64(identity.form[0][0].x) << 32)
+  grouping = group_by_outline(dots, none, identity => u64(identity.form[0][0].x) << 32)
   expect grouping.group_of == List.filled_by(600, at => at % 300)
 }
 
