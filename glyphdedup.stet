@@ -6,12 +6,13 @@ must be proved
 must not panic
 must terminate
 
+import ./core/comparisons { may_sort, may_test }
 import ./core/contour
 import ./core/copies
 import ./core/dedup
 import ./core/fingerprint
 import ./core/grouping
-import ./core/identity
+import ./core/identity { is_earlier_identity, is_same_identity }
 import ./core/labeling
 import ./core/outline
 import ./core/pose
@@ -71,17 +72,13 @@ pub fn group_glyphs(glyphs: [Glyph]) -> Grouping uses Random.bytes {
   claim grouping.is_partition(result, glyphs.size)
   claim dedup.matches_outlines(result, glyphs, none)
 
-  // Under a secret key, a font can't force comparisons: two identities are only compared if the
-  // whole of each has the same fingerprint.
-  claim before identity.is_same_identity(a, b) { share_fingerprint(a, b) }
+  // No font can force many comparisons, as core/comparisons.stet explains.
+  claim before is_same_identity(a, b) { may_test(a, b, :form, glyphs.size) }
   claim before ranking.sorted_numbers(identities, fingerprints) {
-    are_fingerprints(fingerprints, identities)
+    may_sort(identities, fingerprints, :form)
   }
 
-  // Even under a known key, a call makes at most two tests for each glyph, besides one sort.
-  claim identity.is_same_identity.calls.size <= 2 * glyphs.size
-  claim ranking.sorted_numbers.calls.size <= 1
-  claim never uses identity.is_earlier_identity except [ranking.sorted_numbers]
+  claim never uses is_earlier_identity except [ranking.sorted_numbers]
 
   key = new_run_key()
   dedup.group_by_outline(glyphs, none, identity => fingerprint.of_glyph(key, identity.form))
@@ -95,15 +92,13 @@ pub fn group_labeled_glyphs(glyphs: [Glyph], labels: [Label]) -> Grouping fails 
   claim if succeeds { grouping.is_partition(result, glyphs.size) }
   claim if succeeds { dedup.matches_outlines(result, glyphs, labels) }
 
-  // The fingerprint covers the label too, so a font can't force comparisons with labels either.
-  claim before identity.is_same_identity(a, b) { share_labeled_fingerprint(a, b) }
+  // No font can force many comparisons, as core/comparisons.stet explains.
+  claim before is_same_identity(a, b) { may_test(a, b, :form_and_label, glyphs.size) }
   claim before ranking.sorted_numbers(identities, fingerprints) {
-    are_labeled_fingerprints(fingerprints, identities)
+    may_sort(identities, fingerprints, :form_and_label)
   }
 
-  claim identity.is_same_identity.calls.size <= 2 * glyphs.size
-  claim ranking.sorted_numbers.calls.size <= 1
-  claim never uses identity.is_earlier_identity except [ranking.sorted_numbers]
+  claim never uses is_earlier_identity except [ranking.sorted_numbers]
 
   labeling.check_count(labels, glyphs.size)
   key = new_run_key()
@@ -126,15 +121,13 @@ pub fn find_copies(glyphs: [Glyph], level: Level) -> Copies uses Random.bytes {
   claim copies.rebuilds_all(result, glyphs, level)
   claim copies.has_computed_recipes(result, glyphs, level)
 
-  // As in `group_glyphs`, no font can force many comparisons.
-  claim before identity.is_same_identity(a, b) { share_fingerprint(a, b) }
+  // No font can force many comparisons, as core/comparisons.stet explains.
+  claim before is_same_identity(a, b) { may_test(a, b, :form, glyphs.size) }
   claim before ranking.sorted_numbers(identities, fingerprints) {
-    are_fingerprints(fingerprints, identities)
+    may_sort(identities, fingerprints, :form)
   }
 
-  claim identity.is_same_identity.calls.size <= 2 * glyphs.size
-  claim ranking.sorted_numbers.calls.size <= 1
-  claim never uses identity.is_earlier_identity except [ranking.sorted_numbers]
+  claim never uses is_earlier_identity except [ranking.sorted_numbers]
 
   key = new_run_key()
   copies.find(glyphs, none, level, identity => fingerprint.of_glyph(key, identity.form))
@@ -153,15 +146,13 @@ pub fn find_labeled_copies(glyphs: [Glyph], labels: [Label], level: Level) -> Co
   claim if succeeds { copies.rebuilds_all(result, glyphs, level) }
   claim if succeeds { copies.has_computed_recipes(result, glyphs, level) }
 
-  // As in `group_labeled_glyphs`, no font can force many comparisons.
-  claim before identity.is_same_identity(a, b) { share_labeled_fingerprint(a, b) }
+  // No font can force many comparisons, as core/comparisons.stet explains.
+  claim before is_same_identity(a, b) { may_test(a, b, :form_and_label, glyphs.size) }
   claim before ranking.sorted_numbers(identities, fingerprints) {
-    are_labeled_fingerprints(fingerprints, identities)
+    may_sort(identities, fingerprints, :form_and_label)
   }
 
-  claim identity.is_same_identity.calls.size <= 2 * glyphs.size
-  claim ranking.sorted_numbers.calls.size <= 1
-  claim never uses identity.is_earlier_identity except [ranking.sorted_numbers]
+  claim never uses is_earlier_identity except [ranking.sorted_numbers]
 
   labeling.check_count(labels, glyphs.size)
   key = new_run_key()
@@ -218,42 +209,4 @@ pub fn glyph_fingerprint(key: RunKey, glyph: [Contour]) -> u64 {
   claim result == fingerprint.glyph_hash(key, canonical_glyph(glyph))
 
   fingerprint.of_glyph(key, canonical_glyph(glyph))
-}
-
-// The rest of this file is only for the proofs.
-
-// Whether two identities have the same fingerprint, under a key that's made of the random bytes
-// that this call drew.
-spec fn share_fingerprint(a: identity.Identity, b: identity.Identity) -> Bool {
-  last Random.bytes returned drawn
-    and last new_run_key returned key
-    and fingerprint.is_made_of(key, drawn)
-    and fingerprint.of_glyph(key, a.form) == fingerprint.of_glyph(key, b.form)
-}
-
-spec fn share_labeled_fingerprint(a: identity.Identity, b: identity.Identity) -> Bool {
-  last Random.bytes returned drawn
-    and last new_run_key returned key
-    and fingerprint.is_made_of(key, drawn)
-    and fingerprint.of_labeled(key, a.form, a.label) == fingerprint.of_labeled(key, b.form, b.label)
-}
-
-// Whether these are the identities' fingerprints under that key. `sorted_numbers` claims that it
-// only compares identities whose fingerprints are equal.
-spec fn are_fingerprints(fingerprints: [u64], identities: [identity.Identity]) -> Bool {
-  last Random.bytes returned drawn
-    and last new_run_key returned key
-    and fingerprint.is_made_of(key, drawn)
-    and every at, identity in identities {
-      fingerprints.get(at) == fingerprint.of_glyph(key, identity.form)
-    }
-}
-
-spec fn are_labeled_fingerprints(fingerprints: [u64], identities: [identity.Identity]) -> Bool {
-  last Random.bytes returned drawn
-    and last new_run_key returned key
-    and fingerprint.is_made_of(key, drawn)
-    and every at, identity in identities {
-      fingerprints.get(at) == fingerprint.of_labeled(key, identity.form, identity.label)
-    }
 }

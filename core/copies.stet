@@ -8,7 +8,6 @@ import ./matching { least_form_decides_copy, recipe_between }
 import ./pose {
   Level, is_at_level, is_copy, least_among, least_form, pose_count, same_least_has_matching_pose,
 }
-import ./ranking
 import ./recipe { Recipe, Source, makes }
 import ./shape { Glyph }
 
@@ -30,13 +29,6 @@ pub fn find(
   claim matches_copies(result.grouping, glyphs, labels, level)
   claim rebuilds_all(result, glyphs, level)
   claim has_computed_recipes(result, glyphs, level)
-  claim before identity.is_same_identity(a, b) { fingerprint_of(a) == fingerprint_of(b) }
-  claim before ranking.sorted_numbers(identities, fingerprints) {
-    every at, identity in identities { fingerprints.get(at) == fingerprint_of(identity) }
-  }
-
-  claim identity.is_same_identity.calls.size <= 2 * glyphs.size
-  claim ranking.sorted_numbers.calls.size <= 1
 
   found = group_by_form(glyphs, labels, glyph => least_form(glyph, level), fingerprint_of)
 

@@ -18,13 +18,6 @@ pub fn group_by_outline(
   proved require has_count(labels, glyphs.size)
   claim is_partition(result, glyphs.size)
   claim matches_outlines(result, glyphs, labels)
-  claim before is_same_identity(a, b) { fingerprint_of(a) == fingerprint_of(b) }
-  claim before ranking.sorted_numbers(identities, fingerprints) {
-    every at, identity in identities { fingerprints.get(at) == fingerprint_of(identity) }
-  }
-
-  claim is_same_identity.calls.size <= 2 * glyphs.size
-  claim ranking.sorted_numbers.calls.size <= 1
 
   grouping = group_by_form(glyphs, labels, glyph => outline.canonicalize(glyph), fingerprint_of)
 
@@ -63,6 +56,7 @@ pub fn group_by_form(
     }
   }
 
+  // The public calls' claims on comparisons rest on these, and comparisons.stet explains them.
   claim before is_same_identity(a, b) { fingerprint_of(a) == fingerprint_of(b) }
   claim before ranking.sorted_numbers(identities, fingerprints) {
     every at, identity in identities { fingerprints.get(at) == fingerprint_of(identity) }
