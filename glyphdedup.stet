@@ -74,11 +74,11 @@ pub fn group_glyphs(glyphs: [Glyph]) -> Grouping uses Random.bytes {
 
   // No font can force many comparisons, as core/comparisons.stet explains.
   claim before is_same_identity(a, b) { may_test(a, b, :form, glyphs.size) }
-  claim before ranking.sorted_numbers(identities, fingerprints) {
+  claim before ranking.sorted_positions(identities, fingerprints) {
     may_sort(identities, fingerprints, :form)
   }
 
-  claim never uses is_earlier_identity except [ranking.sorted_numbers]
+  claim never uses is_earlier_identity except [ranking.sorted_positions]
 
   key = new_run_key()
   dedup.group_by_outline(glyphs, none, identity => fingerprint.of_glyph(key, identity.form))
@@ -94,11 +94,11 @@ pub fn group_labeled_glyphs(glyphs: [Glyph], labels: [Label]) -> Grouping fails 
 
   // No font can force many comparisons, as core/comparisons.stet explains.
   claim before is_same_identity(a, b) { may_test(a, b, :form_and_label, glyphs.size) }
-  claim before ranking.sorted_numbers(identities, fingerprints) {
+  claim before ranking.sorted_positions(identities, fingerprints) {
     may_sort(identities, fingerprints, :form_and_label)
   }
 
-  claim never uses is_earlier_identity except [ranking.sorted_numbers]
+  claim never uses is_earlier_identity except [ranking.sorted_positions]
 
   labeling.check_count(labels, glyphs.size)
   key = new_run_key()
@@ -123,11 +123,11 @@ pub fn find_copies(glyphs: [Glyph], level: Level) -> Copies uses Random.bytes {
 
   // No font can force many comparisons, as core/comparisons.stet explains.
   claim before is_same_identity(a, b) { may_test(a, b, :form, glyphs.size) }
-  claim before ranking.sorted_numbers(identities, fingerprints) {
+  claim before ranking.sorted_positions(identities, fingerprints) {
     may_sort(identities, fingerprints, :form)
   }
 
-  claim never uses is_earlier_identity except [ranking.sorted_numbers]
+  claim never uses is_earlier_identity except [ranking.sorted_positions]
 
   key = new_run_key()
   copies.find(glyphs, none, level, identity => fingerprint.of_glyph(key, identity.form))
@@ -148,11 +148,11 @@ pub fn find_labeled_copies(glyphs: [Glyph], labels: [Label], level: Level) -> Co
 
   // No font can force many comparisons, as core/comparisons.stet explains.
   claim before is_same_identity(a, b) { may_test(a, b, :form_and_label, glyphs.size) }
-  claim before ranking.sorted_numbers(identities, fingerprints) {
+  claim before ranking.sorted_positions(identities, fingerprints) {
     may_sort(identities, fingerprints, :form_and_label)
   }
 
-  claim never uses is_earlier_identity except [ranking.sorted_numbers]
+  claim never uses is_earlier_identity except [ranking.sorted_positions]
 
   labeling.check_count(labels, glyphs.size)
   key = new_run_key()

@@ -24,7 +24,7 @@ pub spec fn may_test(a: Identity, b: Identity, coverage: Coverage, glyph_count: 
 // The sort has to be given the real fingerprints, since it claims to compare only identities that
 // it's given equal ones for.
 pub spec fn may_sort(identities: [Identity], fingerprints: [u64], coverage: Coverage) -> Bool {
-  ranking.sorted_numbers.calls.size == 0
+  ranking.sorted_positions.calls.size == 0
     and drawn_key() is some(key)
     and every at, identity in identities {
       fingerprints.get(at) == fingerprint_of(key, identity, coverage)

@@ -58,12 +58,12 @@ pub fn group_by_form(
 
   // The public calls' claims on comparisons rest on these, and comparisons.stet explains them.
   claim before is_same_identity(a, b) { fingerprint_of(a) == fingerprint_of(b) }
-  claim before ranking.sorted_numbers(identities, fingerprints) {
+  claim before ranking.sorted_positions(identities, fingerprints) {
     every at, identity in identities { fingerprints.get(at) == fingerprint_of(identity) }
   }
 
   claim is_same_identity.calls.size <= 2 * glyphs.size
-  claim ranking.sorted_numbers.calls.size <= 1
+  claim ranking.sorted_positions.calls.size <= 1
 
   var grouping = Grouping { groups: [], group_of: [] }
   grouping.group_of.reserve(glyphs.size)

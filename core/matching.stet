@@ -4,12 +4,12 @@ import ./contour {
   is_rotation, least_rotation, rotation_has_same_least, rotation_is_symmetric,
   rotation_is_transitive,
 }
-import ./order { is_before, precedes }
+import ./order { in_order, is_before, only_one_order, precedes }
+import ./permutations { contour_at }
 import ./pose {
-  Level, Pose, allows, can_walk, contour_at, copy_has_same_least, form_in, has_matching_pose, home,
-  in_order, is_at_level, is_copy, least_among, loops_in, offset_in, only_one_order, placed, pose_at,
-  pose_count, posed_form, posed_loops, same_least_has_matching_pose, start_rotates, upright,
-  walks_are_rotations, walks_combine,
+  Level, Pose, allows, can_walk, copy_has_same_least, form_in, has_matching_pose, home, is_at_level,
+  is_copy, least_among, loops_in, offset_in, placed, pose_at, pose_count, posed_form, posed_loops,
+  same_least_has_matching_pose, start_rotates, upright, walks_are_rotations, walks_combine,
 }
 import ./recipe { Recipe, Source, all_in_range, is_walk, makes, walk }
 import ./rotation { first_least_start, least_start, rotated, rotations_add }
@@ -91,6 +91,7 @@ fn pair_up(offered: [Contour], wanted: [Contour]) -> List<Int> {
   pairs
 }
 
+// Returns the loops' positions, sorted by loop.
 fn sorted_positions(loops: [Contour]) -> List<Int> {
   claim is_pairing(result, loops, in_order(loops))
 

@@ -6,7 +6,8 @@
 import ./contour {
   is_rotation, least_rotation, rotate_to_least, rotation_has_same_least, rotation_is_symmetric,
 }
-import ./order { is_before, precedes }
+import ./order { in_order, is_before, only_one_order }
+import ./permutations { contour_at, positions_are_a_permutation }
 import ./recipe {
   Direction, Recipe, Turn, after_steps, after_turn, all_in_range, is_coordinate, is_moved, is_walk,
   makes, turned, walk, walk_is_in_range,
@@ -220,20 +221,4 @@ pub spec fn is_beyond(points: [Point], turn: Int, axis: Axis, bound: Int) -> Boo
 
 pub spec fn has_points(glyph: Glyph) -> Bool {
   any points in glyph { points.size > 0 }
-}
-
-// The plain version of sorting contours.
-pub spec fn in_order(loops: [Contour]) -> List<Contour> {
-  claim is_permutation(result, loops)
-  claim result.sorted((a, b) => precedes(a, b))
-
-  last = loops.last() else return []
-  rest = in_order(loops[..loops.size - 1])
-  at = rest.find_where(other => precedes(last, other)) else rest.size
-  rest[..at] + [last] + rest[at..]
-}
-
-pub proof fn only_one_order(form: Glyph, loops: [Contour]) {
-  require is_permutation(form, loops), form.sorted((a, b) => precedes(a, b))
-  claim form == in_order(loops)
 }

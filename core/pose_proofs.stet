@@ -311,17 +311,6 @@ proof fn order_keeps_form(a: Glyph, b: Glyph, level: Level, pose: Pose) {
   only_one_order(in_order(posed_loops(a, level, pose)), posed_loops(b, level, pose))
 }
 
-// Distinct positions that fill a list's range are that range in some order.
-pub proof fn positions_are_a_permutation(positions: [Int]) {
-  require positions.all_distinct(at => at), every at in positions { 0 <= at < positions.size }
-  claim is_permutation(positions, range_list(0, positions.size))
-
-  pigeonhole_in_range(positions, at => at, 0, positions.size)
-  prove every at in 0..positions.size {
-    positions.count_of(at) == 1 and range_list(0, positions.size).count_of(at) == 1
-  }
-}
-
 pub proof fn recipe_keeps_form(recipe: Recipe, a: Glyph, b: Glyph, level: Level, next: Pose) {
   require is_at_level(recipe, level), makes(recipe, a, b), allows(level, next)
 
@@ -336,10 +325,6 @@ pub proof fn recipe_keeps_form(recipe: Recipe, a: Glyph, b: Glyph, level: Level,
   order_keeps_form(picked, a, level, combined(pose, next))
 
   walks_keep_form(picked, level, pose, recipe.offset, b, next)
-}
-
-pub spec fn contour_at(glyph: Glyph, at: Int) -> Contour {
-  if 0 <= at < glyph.size { glyph[at] } else { [] }
 }
 
 pub proof fn copy_has_same_least(recipe: Recipe, a: Glyph, b: Glyph, level: Level) {

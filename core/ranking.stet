@@ -1,6 +1,7 @@
 // Finds the equal identities in a list by sorting it, which colliding fingerprints can't make slow.
 
 import ./identity { Identity, is_earlier_identity, is_same_identity }
+import ./permutations { each_position_comes_once }
 
 // Gives each identity the place in sorted order of the first one that's equal to it.
 pub fn ranks_of(identities: [Identity], fingerprints: [u64]) -> List<Int> {
@@ -13,17 +14,17 @@ pub fn ranks_of(identities: [Identity], fingerprints: [u64]) -> List<Int> {
   }
 
   claim before is_same_identity(a, b) { are_listed_alike(identities, fingerprints, a, b) }
-  claim before sorted_numbers(given_identities, given_fingerprints) {
+  claim before sorted_positions(given_identities, given_fingerprints) {
     given_identities == identities and given_fingerprints == fingerprints
   }
 
   claim is_same_identity.calls.size <= identities.size
-  claim sorted_numbers.calls.size <= 1
+  claim sorted_positions.calls.size <= 1
 
-  order = sorted_numbers(identities, fingerprints)
-  proof each_number_comes_once(order, identities.size)
+  order = sorted_positions(identities, fingerprints)
+  proof each_position_comes_once(order, identities.size)
   var ranks = List.filled(identities.size, 0)
-  for at, number in order {
+  for at, position in order {
     invariant is_same_identity.calls.size <= at
     invariant every i in 0..at { 0 <= ranks[order[i]] <= i }
     invariant every i in 0..at {
@@ -34,29 +35,29 @@ pub fn ranks_of(identities: [Identity], fingerprints: [u64]) -> List<Int> {
     }
 
     proof if at > 0 { nothing_comes_between(identities, fingerprints, order, at) }
-    ranks[number] = at
+    ranks[position] = at
     previous = order.get(at - 1) else continue
-    if fingerprints[previous] != fingerprints[number] { continue }
-    if is_same_identity(identities[previous], identities[number]) {
-      ranks[number] = ranks[previous]
+    if fingerprints[previous] != fingerprints[position] { continue }
+    if is_same_identity(identities[previous], identities[position]) {
+      ranks[position] = ranks[previous]
     }
   }
 
   ranks
 }
 
-// Numbers the identities from 0, and sorts the numbers by fingerprint and then by identity.
-fn sorted_numbers(identities: [Identity], fingerprints: [u64]) -> List<Int> {
+// Returns the identities' positions, sorted by fingerprint and then by identity.
+fn sorted_positions(identities: [Identity], fingerprints: [u64]) -> List<Int> {
   proved require fingerprints.size == identities.size
   claim is_permutation(result, range_list(0, identities.size))
   claim result.sorted((a, b) => comes_before(identities, fingerprints, a, b))
   claim before is_earlier_identity(a, b) { are_listed_alike(identities, fingerprints, a, b) }
 
-  var numbers = List.filled_by(identities.size, number => number)
-  prove numbers == range_list(0, identities.size)
-  proof order_is_valid(identities, fingerprints, numbers)
-  numbers.sort_with((a, b) => is_before(identities, fingerprints, a, b))
-  numbers
+  var positions = List.filled_by(identities.size, position => position)
+  prove positions == range_list(0, identities.size)
+  proof order_is_valid(identities, fingerprints, positions)
+  positions.sort_with((a, b) => is_before(identities, fingerprints, a, b))
+  positions
 }
 
 fn is_before(identities: [Identity], fingerprints: [u64], a: Int, b: Int) -> Bool {
@@ -87,24 +88,17 @@ spec fn comes_before(identities: [Identity], fingerprints: [u64], a: Int, b: Int
     }
 }
 
-proof fn each_number_comes_once(order: [Int], count: Int) {
-  require count >= 0, is_permutation(order, range_list(0, count))
-  claim order.size == count and every number in order { 0 <= number < count }
-  claim every number in 0..count { order.has(number) }
-  claim order.all_distinct(number => number)
-}
-
 // A sort needs this. Without it, the prover only finds it by a long search.
-proof fn order_is_valid(identities: [Identity], fingerprints: [u64], numbers: [Int]) {
+proof fn order_is_valid(identities: [Identity], fingerprints: [u64], positions: [Int]) {
   require fingerprints.size == identities.size,
-    every number in numbers { 0 <= number < identities.size }
-  claim is_strict_weak_order(numbers, (a, b) => comes_before(identities, fingerprints, a, b))
+    every position in positions { 0 <= position < identities.size }
+  claim is_strict_weak_order(positions, (a, b) => comes_before(identities, fingerprints, a, b))
 }
 
 // In sorted order, equal identities are next to each other.
 proof fn nothing_comes_between(identities: [Identity], fingerprints: [u64], order: [Int], at: Int) {
   require fingerprints.size == identities.size, 0 < at < order.size
-  require every number in order { 0 <= number < identities.size }
+  require every position in order { 0 <= position < identities.size }
   require order.sorted((a, b) => comes_before(identities, fingerprints, a, b))
   claim every earlier in 0..at {
     if are_same(identities, fingerprints, order[earlier], order[at]) {
