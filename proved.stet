@@ -1,18 +1,23 @@
-// The rules in NOTES.md that compare several calls, stated on the functions that users call.
+// The results that aren't claims on one function. Most compare several of a user's calls, and the
+// others check a definition that the claims rest on. Nothing needs to call them.
 
 must be proved
 
 import ./glyphdedup {
   Contour, Glyph, Label, Level, Point, Recipe, RunKey, canonical_contour, canonical_glyph,
 }
-import ./core/contour { canonical_decides_loop, same_loop }
-import ./core/fingerprint { only_siphash_can_collide, siphash_collides }
+import ./core/contour { canonical, canonical_decides_loop, same_loop }
+import ./core/fingerprint { label_steps_collide, only_siphash_can_collide, siphash_collides }
 import ./core/grouping { only_one_grouping }
 import ./core/matching { least_form_decides_copy }
-import ./core/outline { form_decides_outline, same_outline }
+import ./core/outline {
+  canonical_contours, contours_decide_outline, form_decides_outline, same_outline,
+}
 import ./core/pose { is_copy, least_form }
 import ./core/recipe { following_gives_what_it_makes, makes }
 import ./core/rotation { rotated }
+
+// ---- Canonical forms ----
 
 pub proof fn start_and_direction_are_ignored(points: [Point], start: Int, other: [Point]) {
   require 0 <= start <= points.size
@@ -51,6 +56,35 @@ pub proof fn only_the_same_outline_has_the_same_form(a: [Contour], b: [Contour])
   form_decides_outline(a, canonical_glyph(a), b, canonical_glyph(b))
 }
 
+// Every rule about glyphs rests on `same_outline`, so these two check what it means. First, it
+// isn't too loose: pointing a glyph at one with the same outline never loses a contour or adds one.
+pub proof fn same_outline_keeps_every_contour(a: Glyph, b: Glyph) {
+  require same_outline(a, b)
+  claim a.size == b.size
+  claim every points in a {
+    any other in b { same_loop(points, other) }
+  }
+
+  contours_decide_outline(a, b)
+}
+
+// Second, it isn't too strict: each contour can be stored another way, and then put in any order.
+pub proof fn same_outline_ignores_storage(glyph: Glyph, respelled: Glyph, shuffled: Glyph) {
+  require respelled.size == glyph.size, is_permutation(respelled, shuffled)
+  require every at in 0..glyph.size { same_loop(glyph[at], respelled[at]) }
+  claim same_outline(glyph, shuffled)
+
+  prove every at in 0..glyph.size { canonical(glyph[at]) == canonical(respelled[at]) } by {
+    canonical_decides_loop(glyph[at], respelled[at])
+  }
+
+  prove canonical_contours(glyph) == canonical_contours(respelled)
+
+  contours_decide_outline(glyph, shuffled)
+}
+
+// ---- Fingerprints ----
+
 pub proof fn same_loop_has_the_same_fingerprint(key: RunKey, a: [Point], b: [Point]) {
   require same_loop(a, b)
   claim glyphdedup.contour_fingerprint(key, a) == glyphdedup.contour_fingerprint(key, b)
@@ -79,15 +113,8 @@ pub proof fn different_outlines_collide_only_if_siphash_does(
   only_siphash_can_collide(key, canonical_glyph(a), canonical_glyph(b))
 }
 
-// Following any glyph's recipe on its group's kept glyph isn't refused, and gives that glyph back.
-pub fn recipe_gives_back_its_glyph(glyphs: [Glyph], level: Level, index: Size) -> Bool {
-  require index < glyphs.size
-  claim succeeds and result
-
-  copies = glyphdedup.find_copies(glyphs, level)
-  kept = copies.grouping.groups[copies.grouping.group_of[index]][0]
-  proof following_gives_what_it_makes(copies.recipes[index], glyphs[kept], glyphs[index])
-  glyphdedup.follow_recipe(copies.recipes[index], glyphs[kept]) == glyphs[index]
+pub proof fn different_contours_hash_different_bytes(a: [Point], b: [Point]) {
+  claim if fingerprint.encode(a) == fingerprint.encode(b) { a == b }
 }
 
 // Glyphs that aren't copies can't be crafted to have one fingerprint either.
@@ -105,6 +132,80 @@ pub proof fn only_copies_share_a_fingerprint_unless_siphash_collides(
   least_form_decides_copy(a, b, level)
   only_siphash_can_collide(key, least_form(a, level), least_form(b, level))
 }
+
+// No font can give two labeled forms one fingerprint by exploiting the way that they're fed to
+// SipHash.
+pub proof fn labeled_forms_collide_only_if_siphash_does(
+  key: RunKey,
+  a: Glyph,
+  a_label: Label,
+  b: Glyph,
+  b_label: Label,
+) {
+  require a != b or a_label != b_label
+  require fingerprint.of_labeled(key, a, a_label) == fingerprint.of_labeled(key, b, b_label)
+  claim label_steps_collide(key, a, a_label, b, b_label) or (a != b and siphash_collides(key, a, b))
+
+  if not label_steps_collide(key, a, a_label, b, b_label) {
+    prove a_label == b_label  // The same bytes can only come from the same label.
+    only_siphash_can_collide(key, a, b)
+  }
+}
+
+// ---- Recipes ----
+
+// Following any glyph's recipe on its group's kept glyph isn't refused, and gives that glyph back.
+pub fn recipe_gives_back_its_glyph(glyphs: [Glyph], level: Level, index: Size) -> Bool {
+  require index < glyphs.size
+  claim succeeds and result
+
+  copies = glyphdedup.find_copies(glyphs, level)
+  kept = copies.grouping.groups[copies.grouping.group_of[index]][0]
+  proof following_gives_what_it_makes(copies.recipes[index], glyphs[kept], glyphs[index])
+  glyphdedup.follow_recipe(copies.recipes[index], glyphs[kept]) == glyphs[index]
+}
+
+// These two check what `makes` means, without restating it. First, no contour is lost or resized.
+pub proof fn recipe_loses_no_contour(recipe: Recipe, glyph: [Contour], made: [Contour]) {
+  require makes(recipe, glyph, made)
+  claim made.size == glyph.size
+  claim every contour in 0..glyph.size {
+    any at in 0..made.size {
+      recipe.sources[at].contour == contour and made[at].size == glyph[contour].size
+    }
+  }
+
+  pigeonhole_in_range(recipe.sources, source => source.contour, 0, glyph.size)
+}
+
+// Second, nothing is bent, scaled or moved on its own: any two points, even of different contours,
+// are as far apart as the two that they came from.
+pub proof fn recipe_keeps_distances(
+  recipe: Recipe,
+  glyph: [Contour],
+  made: [Contour],
+  i: Int,
+  j: Int,
+) {
+  require makes(recipe, glyph, made), 0 <= i < made.size, 0 <= j < made.size
+  claim every p in made[i] {
+    every q in made[j] {
+      any from_p in glyph[recipe.sources[i].contour] {
+        any from_q in glyph[recipe.sources[j].contour] {
+          spans(p, q) == spans(from_p, from_q) and p.on_curve == from_p.on_curve
+        }
+      }
+    }
+  }
+}
+
+// The shorter and the longer side of the box between two points.
+spec fn spans(p: Point, q: Point) -> (Int, Int) {
+  (wide, high) = (max(p.x - q.x, q.x - p.x), max(p.y - q.y, q.y - p.y))
+  (min(wide, high), max(wide, high))
+}
+
+// ---- Labels ----
 
 // Two glyphs share a group exactly when their labels are equal and they'd share one without labels.
 pub fn labels_split_groups(glyphs: [Glyph], labels: [Label], a: Size, b: Size) -> Bool {
@@ -164,44 +265,4 @@ pub fn kept_glyph_gives_back_label_and_points(
   proof following_gives_what_it_makes(copies.recipes[index], glyphs[kept], glyphs[index])
   labels[kept] == labels[index]
     and glyphdedup.follow_recipe(copies.recipes[index], glyphs[kept]) == glyphs[index]
-}
-
-// The rest check what `makes` means, without restating it. First, no contour is lost or resized.
-pub proof fn recipe_loses_no_contour(recipe: Recipe, glyph: [Contour], made: [Contour]) {
-  require makes(recipe, glyph, made)
-  claim made.size == glyph.size
-  claim every contour in 0..glyph.size {
-    any at in 0..made.size {
-      recipe.sources[at].contour == contour and made[at].size == glyph[contour].size
-    }
-  }
-
-  pigeonhole_in_range(recipe.sources, source => source.contour, 0, glyph.size)
-}
-
-// Second, nothing is bent, scaled or moved on its own: any two points, even of different contours,
-// are as far apart as the two that they came from.
-pub proof fn recipe_keeps_distances(
-  recipe: Recipe,
-  glyph: [Contour],
-  made: [Contour],
-  i: Int,
-  j: Int,
-) {
-  require makes(recipe, glyph, made), 0 <= i < made.size, 0 <= j < made.size
-  claim every p in made[i] {
-    every q in made[j] {
-      any from_p in glyph[recipe.sources[i].contour] {
-        any from_q in glyph[recipe.sources[j].contour] {
-          spans(p, q) == spans(from_p, from_q) and p.on_curve == from_p.on_curve
-        }
-      }
-    }
-  }
-}
-
-// The shorter and the longer side of the box between two points.
-spec fn spans(p: Point, q: Point) -> (Int, Int) {
-  (wide, high) = (max(p.x - q.x, q.x - p.x), max(p.y - q.y, q.y - p.y))
-  (min(wide, high), max(wide, high))
 }

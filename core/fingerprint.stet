@@ -41,7 +41,7 @@ pub fn of_labeled(key: RunKey, form: Glyph, label: Label) -> u64 {
 }
 
 // No part of a point may be left out, or glyphs that differ only there would collide.
-fn encode(points: [Point]) -> List<u8> {
+pub fn encode(points: [Point]) -> List<u8> {
   claim result.size == points.size * point_size
   claim every at, point in points { is_stored_at(result, at * point_size, point) }
   claim result == encoded(points)
@@ -152,10 +152,6 @@ proof fn only_one_encoding(bytes: [u8], points: [Point]) {
   claim bytes == encoded(points)
 }
 
-pub proof fn different_contours_hash_different_bytes(a: [Point], b: [Point]) {
-  claim if encode(a) == encode(b) { a == b }
-}
-
 // The plain version of `of_labeled`.
 pub spec fn labeled_hash(key: RunKey, form: Glyph, label: Label) -> u64 {
   siphash_with_prefix_spec(key.bytes[..], glyph_hash(key, form), encoded_label(label), 1, 3)
@@ -174,25 +170,6 @@ pub spec fn label_steps_collide(
   (a_hash != b_hash or encoded_label(a_label) != encoded_label(b_label))
     and siphash_with_prefix_spec(key.bytes[..], a_hash, encoded_label(a_label), 1, 3)
       == siphash_with_prefix_spec(key.bytes[..], b_hash, encoded_label(b_label), 1, 3)
-}
-
-// No font can give two labeled forms one fingerprint by exploiting the way that they're fed to
-// SipHash.
-pub proof fn labeled_forms_collide_only_if_siphash_does(
-  key: RunKey,
-  a: Glyph,
-  a_label: Label,
-  b: Glyph,
-  b_label: Label,
-) {
-  require a != b or a_label != b_label
-  require of_labeled(key, a, a_label) == of_labeled(key, b, b_label)
-  claim label_steps_collide(key, a, a_label, b, b_label) or (a != b and siphash_collides(key, a, b))
-
-  if not label_steps_collide(key, a, a_label, b, b_label) {
-    prove a_label == b_label  // The same bytes can only come from the same label.
-    only_siphash_can_collide(key, a, b)
-  }
 }
 
 // The plain version of `encode_label`.

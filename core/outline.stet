@@ -30,7 +30,9 @@ pub spec fn is_form_of(form: Glyph, glyph: Glyph) -> Bool {
   is_permutation(form, canonical_contours(glyph)) and form.sorted((a, b) => precedes(a, b))
 }
 
-spec fn canonical_contours(glyph: Glyph) -> List<Contour> { glyph.map(points => canonical(points)) }
+pub spec fn canonical_contours(glyph: Glyph) -> List<Contour> {
+  glyph.map(points => canonical(points))
+}
 
 pub proof fn form_decides_outline(a: Glyph, a_form: Glyph, b: Glyph, b_form: Glyph) {
   require is_form_of(a_form, a), is_form_of(b_form, b)
@@ -44,34 +46,7 @@ pub proof fn form_decides_outline(a: Glyph, a_form: Glyph, b: Glyph, b_form: Gly
   }
 }
 
-// Every rule about glyphs rests on `same_outline`, so these two check what it means. First, it
-// isn't too loose: pointing a glyph at one with the same outline never loses a contour or adds one.
-pub proof fn same_outline_keeps_every_contour(a: Glyph, b: Glyph) {
-  require same_outline(a, b)
-  claim a.size == b.size
-  claim every points in a {
-    any other in b { same_loop(points, other) }
-  }
-
-  contours_decide_outline(a, b)
-}
-
-// Second, it isn't too strict: each contour can be stored another way, and then put in any order.
-pub proof fn same_outline_ignores_storage(glyph: Glyph, respelled: Glyph, shuffled: Glyph) {
-  require respelled.size == glyph.size, is_permutation(respelled, shuffled)
-  require every at in 0..glyph.size { same_loop(glyph[at], respelled[at]) }
-  claim same_outline(glyph, shuffled)
-
-  prove every at in 0..glyph.size { canonical(glyph[at]) == canonical(respelled[at]) } by {
-    canonical_decides_loop(glyph[at], respelled[at])
-  }
-
-  prove canonical_contours(glyph) == canonical_contours(respelled)
-
-  contours_decide_outline(glyph, shuffled)
-}
-
-proof fn contours_decide_outline(a: Glyph, b: Glyph) {
+pub proof fn contours_decide_outline(a: Glyph, b: Glyph) {
   claim is_permutation(canonical_contours(a), canonical_contours(b)) == same_outline(a, b)
 
   prove every points in a + b {
