@@ -53,7 +53,6 @@ proof fn least_starts_give_shift(from: [Point], to: [Point]) {
   rotation_has_same_least(from, ahead)
   rotation_has_same_least(from, to)
   rotations_add(from, lead, shift)
-  rotations_add(from, shift, lead)
 
   // Both sides are the least rotation, so they were equal before they were rotated by `lead`.
   prove rotated(rotated(from, shift), lead) == rotated(to, lead)

@@ -151,13 +151,6 @@ pub proof fn walks_combine(
   }
 }
 
-proof fn walk_gives_loop(points: [Point], pose: Pose, offset: (Int, Int)) {
-  require all_in_range(points, pose.turn, offset)
-  claim can_walk(points, pose, offset, least_rotation(placed(points, pose, offset)))
-
-  walks_are_rotations(points, pose, offset, least_rotation(placed(points, pose, offset)))
-}
-
 proof fn walk_keeps_loop(
   a: [Point],
   pose: Pose,
@@ -366,9 +359,7 @@ proof fn form_keeps_form(glyph: Glyph, level: Level, pose: Pose, next: Pose) {
   loops = posed_loops(glyph, level, pose)
 
   // Its loops are walks of the glyph's contours, and sorting them changes nothing.
-  prove every at in 0..glyph.size { can_walk(glyph[at], pose, offset, loops[at]) } by {
-    walk_gives_loop(glyph[at], pose, offset)
-  }
+  prove every at in 0..glyph.size { can_walk(glyph[at], pose, offset, loops[at]) }
 
   walks_keep_form(glyph, level, pose, offset, loops, next)
   order_keeps_form(in_order(loops), loops, level, next)
