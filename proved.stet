@@ -4,7 +4,7 @@
 must be proved
 
 import ./glyphdedup {
-  Contour, Glyph, Label, Level, Point, Recipe, RunKey, canonical_contour, canonical_glyph,
+  Glyph, Label, Level, Point, Recipe, RunKey, canonical_contour, canonical_glyph,
 }
 import ./core/contour { canonical, canonical_decides_loop, same_loop }
 import ./core/fingerprint { label_steps_collide, only_siphash_can_collide, siphash_collides }
@@ -50,7 +50,7 @@ pub proof fn only_the_same_loop_has_the_same_form(a: [Point], b: [Point]) {
   canonical_decides_loop(a, b)
 }
 
-pub proof fn only_the_same_outline_has_the_same_form(a: [Contour], b: [Contour]) {
+pub proof fn only_the_same_outline_has_the_same_form(a: Glyph, b: Glyph) {
   claim (canonical_glyph(a) == canonical_glyph(b)) == same_outline(a, b)
 
   form_decides_outline(a, canonical_glyph(a), b, canonical_glyph(b))
@@ -92,7 +92,7 @@ pub proof fn same_loop_has_the_same_fingerprint(key: RunKey, a: [Point], b: [Poi
   canonical_decides_loop(a, b)
 }
 
-pub proof fn same_outline_has_the_same_fingerprint(key: RunKey, a: [Contour], b: [Contour]) {
+pub proof fn same_outline_has_the_same_fingerprint(key: RunKey, a: Glyph, b: Glyph) {
   require same_outline(a, b)
   claim glyphdedup.glyph_fingerprint(key, a) == glyphdedup.glyph_fingerprint(key, b)
 
@@ -100,11 +100,7 @@ pub proof fn same_outline_has_the_same_fingerprint(key: RunKey, a: [Contour], b:
 }
 
 // No font can give two outlines one fingerprint by exploiting the way that they're fed to SipHash.
-pub proof fn different_outlines_collide_only_if_siphash_does(
-  key: RunKey,
-  a: [Contour],
-  b: [Contour],
-) {
+pub proof fn different_outlines_collide_only_if_siphash_does(key: RunKey, a: Glyph, b: Glyph) {
   require not same_outline(a, b)
   require glyphdedup.glyph_fingerprint(key, a) == glyphdedup.glyph_fingerprint(key, b)
   claim siphash_collides(key, canonical_glyph(a), canonical_glyph(b))
@@ -113,6 +109,7 @@ pub proof fn different_outlines_collide_only_if_siphash_does(
   only_siphash_can_collide(key, canonical_glyph(a), canonical_glyph(b))
 }
 
+// SipHash is given all of a contour, so two that differ can only collide if it does.
 pub proof fn different_contours_hash_different_bytes(a: [Point], b: [Point]) {
   claim if fingerprint.encode(a) == fingerprint.encode(b) { a == b }
 }
@@ -120,8 +117,8 @@ pub proof fn different_contours_hash_different_bytes(a: [Point], b: [Point]) {
 // Glyphs that aren't copies can't be crafted to have one fingerprint either.
 pub proof fn only_copies_share_a_fingerprint_unless_siphash_collides(
   key: RunKey,
-  a: [Contour],
-  b: [Contour],
+  a: Glyph,
+  b: Glyph,
   level: Level,
 ) {
   require not is_copy(a, b, level)
@@ -166,7 +163,7 @@ pub fn recipe_gives_back_its_glyph(glyphs: [Glyph], level: Level, index: Size) -
 }
 
 // These two check what `makes` means, without restating it. First, no contour is lost or resized.
-pub proof fn recipe_loses_no_contour(recipe: Recipe, glyph: [Contour], made: [Contour]) {
+pub proof fn recipe_loses_no_contour(recipe: Recipe, glyph: Glyph, made: Glyph) {
   require makes(recipe, glyph, made)
   claim made.size == glyph.size
   claim every contour in 0..glyph.size {
@@ -180,13 +177,7 @@ pub proof fn recipe_loses_no_contour(recipe: Recipe, glyph: [Contour], made: [Co
 
 // Second, nothing is bent, scaled or moved on its own: any two points, even of different contours,
 // are as far apart as the two that they came from.
-pub proof fn recipe_keeps_distances(
-  recipe: Recipe,
-  glyph: [Contour],
-  made: [Contour],
-  i: Int,
-  j: Int,
-) {
+pub proof fn recipe_keeps_distances(recipe: Recipe, glyph: Glyph, made: Glyph, i: Int, j: Int) {
   require makes(recipe, glyph, made), 0 <= i < made.size, 0 <= j < made.size
   claim every p in made[i] {
     every q in made[j] {
