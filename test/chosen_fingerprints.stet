@@ -8,7 +8,8 @@ import ../core/identity { Identity }
 import ../core/labeling { Label }
 import ../core/pose { Level }
 import ../core/shape { Glyph }
-import ./timing { check_groups, copies_time_limit, line, max_glyphs, on, time_limit, timed }
+import ./sample_fonts { line, max_glyphs, on }
+import ./timing { Trial, copies_time_limit, repeating, time_limit }
 
 // At this size, even moving a list's items along for each glyph would take too long.
 const font_size = 600_000
@@ -47,32 +48,30 @@ fn number_of(identity: Identity) -> u64 {
   u64((Int(a.x) - Int(b.x)).abs() + (Int(a.y) - Int(b.y)).abs())
 }
 
-// Times both ways of grouping, on a font that repeats `count` different glyphs.
-fn time_font(
-  name: Str,
-  font: [Glyph],
-  labels: [Label]?,
-  count: Size,
-  level: Level,
-  crowding: Crowding,
-) {
-  require if labels is some(given) { given.size == font.size }
+// The public calls choose their own fingerprints, so this times the two that they're built on.
+fn try_crowded(trial: Trial, level: Level, crowding: Crowding) {
+  require if trial.labels is some(given) { given.size == trial.font.size }
 
-  found = timed(name, font, time_limit, () => {
-    dedup.group_by_outline(font, labels, identity => fingerprint_for(crowding, number_of(identity)))
+  trial.time_groups_by(time_limit, () => {
+    dedup.group_by_outline(
+      trial.font,
+      trial.labels,
+      identity => fingerprint_for(crowding, number_of(identity)),
+    )
   })
 
-  check_groups(found.group_of, count)
-
-  with_recipes = timed("{name}, finding {level.name} copies", font, copies_time_limit, () => {
-    copies.find(font, labels, level, identity => fingerprint_for(crowding, number_of(identity)))
+  _ = trial.time_copies_by(level, copies_time_limit, () => {
+    copies.find(
+      trial.font,
+      trial.labels,
+      level,
+      identity => fingerprint_for(crowding, number_of(identity)),
+    )
   })
-
-  check_groups(with_recipes.grouping.group_of, count)
 }
 
 // Draws how often the glyphs repeat, whether their outlines or their labels differ, and the level.
-fn time_drawn_font(crowding: Crowding, order: Order, edit rng: random.Rng) {
+fn try_drawn_font(crowding: Crowding, order: Order, edit rng: random.Rng) {
   count = font_size / (1 + rng.below(3))
   numbers = numbers_in(order, count, edit rng)
   is_labeled = rng.below(2) == 0
@@ -85,42 +84,47 @@ fn time_drawn_font(crowding: Crowding, order: Order, edit rng: random.Rng) {
     labels.push([number])
   }
 
-  time_font(
-    "{crowding.name}, {order.name}",
+  name = "{crowding.name}, {order.name}"
+  trial = Trial {
+    name,
     font,
-    if is_labeled { labels[..] } else { none },
-    count,
-    level,
-    crowding,
-  )
+    labels: if is_labeled { labels[..] } else { none },
+    group_of: repeating(count, font_size),
+  }
+
+  try_crowded(trial, level, crowding)
 }
 
 // Here it's each comparison that could be slow.
-fn time_costly_comparisons(edit rng: random.Rng) {
+fn try_costly_comparisons(edit rng: random.Rng) {
   numbers = numbers_in(:shuffled, max_glyphs, edit rng)
+  alone = List.filled_by(max_glyphs, index => index)
 
   alike: List<Glyph> = numbers.map(number => [line(99) + [on(number, 1)]])
-  time_font("alike until the last point", alike, none, max_glyphs, :in_place, :all_equal)
+  by_point = Trial { name: "alike until the last point", font: alike, group_of: alone }
+  try_crowded(by_point, :in_place, :all_equal)
 
   blanks = List.filled(max_glyphs, Glyph())
   labels = numbers.map(number => List.filled(99, 0) + [number])
-  time_font("alike until a label's last number", blanks, labels, max_glyphs, :moved, :all_equal)
+  name = "alike until a label's last number"
+  try_crowded(Trial { name, font: blanks, labels: labels[..], group_of: alone }, :moved, :all_equal)
 
   // Comparing two glyphs mustn't read all of the larger one.
   var uneven: List<Glyph> = numbers.map(number => [[on(0, 0), on(number, 1)]])
   uneven[0] = [[on(0, 0), on(numbers[0], 1)] + line(1_000_000)]
   uneven[1].append(List.filled(500_000, line(3)))
-  time_font("two huge among many small", uneven, none, max_glyphs, :in_place, :all_equal)
+  by_size = Trial { name: "two huge among many small", font: uneven, group_of: alone }
+  try_crowded(by_size, :in_place, :all_equal)
 }
 
 fn main() {
   var rng = random.new(1)
-  for order in Order.all { time_drawn_font(:all_equal, order, edit rng) }
+  for order in Order.all { try_drawn_font(:all_equal, order, edit rng) }
   for crowding in Crowding.all {
     for _ in 0..2 {
-      time_drawn_font(crowding, Order.all[rng.below(Order.all.size)], edit rng)
+      try_drawn_font(crowding, Order.all[rng.below(Order.all.size)], edit rng)
     }
   }
 
-  time_costly_comparisons(edit rng)
+  try_costly_comparisons(edit rng)
 }

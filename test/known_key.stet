@@ -1,9 +1,10 @@
 // Times the package in a tool that fixes its random bytes, on a font that's crafted against the key
 // that they give. It fails if a call takes too long, or gives a wrong group or recipe.
 
-import glyphdedup { Copies, Glyph, Grouping, Label, Level, Recipe, Source }
+import glyphdedup { Glyph, Label, Level, Recipe, Source }
 import random
-import ./timing { copies_time_limit, max_glyphs, on, timed }
+import ./sample_fonts { max_glyphs, on }
+import ./timing { Trial, copies_time_limit, repeating }
 
 const known_key_time_limit = 5s
 
@@ -28,7 +29,7 @@ const colliding_ends: [[(Int, Int); 2]; 16] = [
 ]
 
 data WrongFingerprint { glyph: Int, found: u64 }
-data WrongAnswer { font: Text }
+data WrongRecipes { font: Text }
 
 // Answers each request with 0, 1, 2 and so on.
 type FixedRandom {}
@@ -55,78 +56,61 @@ fn check_fingerprints(font: [Glyph]) {
   }
 }
 
-// The grouping in which each glyph is in the group that's given for it.
-fn grouping_of(group_of: [Int]) -> Grouping {
-  var groups = List<List<Int>>()
-  for index, number in group_of {
-    if number == groups.size { groups.push([]) }
-    groups[number].push(index)
-  }
-
-  Grouping { groups, group_of }
-}
-
 fn recipe_in_place(source_at: fn(Int) -> Source) -> Recipe {
   Recipe { turn: 0, offset: (0, 0), direction: :forward, sources: List.filled_by(16, source_at) }
 }
 
 // A glyph that isn't the first of its group has to be that one with its contours and points
 // flipped.
-fn copies_of(grouping: Grouping) -> Copies {
+fn expected_recipes(group_of: [Int]) -> List<Recipe> {
   unchanged = recipe_in_place(at => Source { contour: at, start: 0 })
   flipped = recipe_in_place(at => Source { contour: 15 - at, start: 1 })
-  recipes = List.filled_by(grouping.group_of.size, index => {
-    if grouping.groups[grouping.group_of[index]][0] == index { unchanged } else { flipped }
-  })
+  var seen = Set<Int>(), recipes = List<Recipe>()
+  for number in group_of {
+    recipes.push(if seen.has(number) { flipped } else { unchanged })
+    seen.add(number)
+  }
 
-  Copies { grouping, recipes }
+  recipes
 }
 
-fn time_font(name: Str, font: [Glyph], group_of: [Int], labels: [Label]? = none) {
-  expected = grouping_of(group_of)
-  grouping = timed(name, font, known_key_time_limit, () => {
-    given = labels else return glyphdedup.group_glyphs(font)
-    glyphdedup.group_labeled_glyphs(font, given) catch _ { panic("each glyph has a label") }
-  })
+fn try_every_level(trial: Trial) {
+  trial.time_groups(known_key_time_limit)
 
-  if grouping != expected { fail WrongAnswer { font: name } }
-
+  expected = expected_recipes(trial.group_of)
   for level in Level.all {
     // Trying 16 poses takes seconds as a script is built, under any key.
     limit = if level == :turned { copies_time_limit } else { known_key_time_limit }
-    copies = timed("{name}, finding {level.name} copies", font, limit, () => {
-      given = labels else return glyphdedup.find_copies(font, level)
-      glyphdedup.find_labeled_copies(font, given, level) catch _ { panic("each glyph has a label") }
-    })
-
-    if copies != copies_of(expected) { fail WrongAnswer { font: name } }
+    if trial.time_copies(level, limit) != expected { fail WrongRecipes { font: trial.name } }
   }
 }
 
-fn time_different_glyphs() {
+fn try_different_glyphs() {
   var font = List.filled_by(max_glyphs, crafted_glyph)
   check_fingerprints(font)
 
   alone = List.filled_by(max_glyphs, index => index)
-  time_font("all different", font, alone)
-  time_font("with one label", font, alone, List.filled(max_glyphs, [500].list()))
+  try_every_level(Trial { name: "all different", font, group_of: alone })
+
+  labels: List<Label> = List.filled(max_glyphs, [500])
+  try_every_level(Trial { name: "with one label", font, labels: labels[..], group_of: alone })
 
   font.sort()
-  time_font("sorted", font, alone)
+  try_every_level(Trial { name: "sorted", font, group_of: alone })
 
   font.reverse()
-  time_font("sorted backward", font, alone)
+  try_every_level(Trial { name: "sorted backward", font, group_of: alone })
 
   var rng = random.new(1)
   rng.shuffle(edit font)
-  time_font("shuffled", font, alone)
+  try_every_level(Trial { name: "shuffled", font, group_of: alone })
 }
 
-fn time_repeated_glyphs() {
+fn try_repeated_glyphs() {
   half = max_glyphs / 2
   originals = List.filled_by(half, crafted_glyph)
   font = originals + originals.map(glyph => glyph.reversed().map(points => points.reversed()))
-  time_font("each glyph twice", font, List.filled_by(font.size, index => index % half))
+  try_every_level(Trial { name: "each glyph twice", font, group_of: repeating(half, font.size) })
 
   // The second of each odd pair has another label, and so a group of its own.
   var labels: List<Label> = List.filled(half, [500]), group_of = List.filled_by(half, pair => pair)
@@ -135,12 +119,17 @@ fn time_repeated_glyphs() {
     group_of.push(if pair % 2 == 0 { pair } else { half + pair / 2 })
   }
 
-  time_font("each glyph twice, with two labels", font, group_of, labels)
+  try_every_level(Trial {
+    name: "each glyph twice, with two labels",
+    font,
+    labels: labels[..],
+    group_of,
+  })
 }
 
 fn main() {
   with Random = FixedRandom {} {
-    time_different_glyphs()
-    time_repeated_glyphs()
+    try_different_glyphs()
+    try_repeated_glyphs()
   }
 }

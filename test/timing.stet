@@ -1,14 +1,7 @@
-// What the scripts that time the package have in common.
+// How every script times a call on a font, and checks the groups that it returns.
 
-import glyphdedup { Contour, Glyph, Point }
-import random
+import glyphdedup { Copies, Glyph, Grouping, Label, Level, Recipe }
 import tasks
-
-pub const max_glyphs = 65_535  // The most that an OpenType font can have.
-
-// A tool that merges fonts can pass more. It also takes this many to show up a search through all
-// the glyphs so far, which adds only a fraction of a second to a single font.
-pub const merged_glyphs = 1_500_000
 
 // Each font takes under a second, and would take far longer if any step were quadratic. This counts
 // processor time, so that a busy machine doesn't fail the script.
@@ -17,51 +10,68 @@ pub const time_limit = 10s
 // Finding turned copies puts each glyph in 16 poses, and takes up to 5 s as a script is built.
 pub const copies_time_limit = 30s
 
-pub data WrongGroups { expected: Int, found: Int }
+// A font to time, and the group that each of its glyphs has to be put in.
+pub data Trial { name: Str, font: [Glyph], labels: [Label]? = none, group_of: List<Int> }
 
-pub fn on(x: Int, y: Int) -> Point { Point { x: i32(x), y: i32(y), on_curve: true } }
+pub data WrongGroups { font: Text }
 
-// A walk along the axes and on diagonals, so that points often share an x, as they do in a font.
-fn random_contour(edit rng: random.Rng) -> Contour {
-  var points = Contour(), x = rng.below(2048), y = rng.below(2048)
-  for _ in 0..4 + rng.below(33) {
-    move = rng.below(3)
-    if move != 0 { x += rng.below(401) - 200 }
-    if move != 1 { y += rng.below(401) - 200 }
-    points.push(Point { x: i32(x), y: i32(y), on_curve: move != 2 })
-  }
-
-  points
+// The `group_of` for a font that goes through `count` different glyphs again and again.
+pub fn repeating(count: Size, font_size: Size) -> List<Int> {
+  List.filled_by(font_size, index => index % count)
 }
 
-pub fn ordinary_outlines(edit rng: random.Rng) -> List<Glyph> {
-  List.filled_by(
-    max_glyphs / 2,
-    _ => List.filled_by(1 + rng.below(9), _ => random_contour(edit rng)),
-  )
+// Times `group_glyphs`, or `group_labeled_glyphs` if the font has labels.
+pub fn Trial.time_groups(self, limit: Duration = time_limit) {
+  @time_groups_by(limit, () => {
+    labels = @labels else return glyphdedup.group_glyphs(@font)
+    glyphdedup.group_labeled_glyphs(@font, labels) catch _ { panic("each glyph has a label") }
+  })
 }
 
-pub fn timed<T: Owned + Copy>(name: Str, font: [Glyph], limit: Duration, work: fn() -> T) -> T {
+// Times `find_copies`, or `find_labeled_copies` if the font has labels, and returns the recipes.
+pub fn Trial.time_copies(self, level: Level, limit: Duration = copies_time_limit) -> List<Recipe> {
+  @time_copies_by(level, limit, () => {
+    labels = @labels else return glyphdedup.find_copies(@font, level)
+    glyphdedup.find_labeled_copies(@font, labels, level) catch _ { panic("each glyph has a label") }
+  })
+}
+
+// These two are the same, for a script that makes the call itself.
+pub fn Trial.time_groups_by(self, limit: Duration, call: fn() -> Grouping) {
+  @check(@timed("grouping", limit, call))
+}
+
+pub fn Trial.time_copies_by(
+  self,
+  level: Level,
+  limit: Duration,
+  call: fn() -> Copies,
+) -> List<Recipe> {
+  copies = @timed("finding {level.name} copies", limit, call)
+  @check(copies.grouping)
+  copies.recipes
+}
+
+// Prints how long the work took, or stops it and fails once it has used up its limit.
+pub fn Trial.timed<T: Owned + Copy>(self, job: Str, limit: Duration, work: fn() -> T) -> T {
   start = Clock.monotonic()
   answer = tasks.isolated(tasks.Limits { cpu: :total(limit) }, work) catch report {
-    Log.line("{name}: stopped")
+    Log.line("{@name}, {job}: stopped")
     fail report
   }
 
   elapsed = Clock.monotonic() - start
-  points = font.sum(glyph => glyph.sum(contour => contour.size))
-  Console.print("{name}: {font.size} glyphs, {points} points, {elapsed.ms()} ms")
+  points = @font.sum(glyph => glyph.sum(contour => contour.size))
+  Console.print("{@name}, {job}: {@font.size} glyphs, {points} points, {elapsed.ms()} ms")
   answer
 }
 
-pub fn check_groups(group_of: [Int], outline_count: Size) {
-  for index, found in group_of {
-    if found != index % outline_count {
-      fail WrongGroups { expected: index % outline_count, found }
-    }
+fn Trial.check(self, found: Grouping) {
+  var groups = List<List<Int>>()
+  for index, number in @group_of {
+    if number == groups.size { groups.push([]) }
+    groups[number].push(index)
   }
+
+  if found.group_of != @group_of or found.groups != groups { fail WrongGroups { font: @name } }
 }
-
-pub fn line(size: Size) -> Contour { List.filled_by(size, at => on(at, 0)) }
-
-pub fn has_bit(number: Int, bit: Int) -> Bool { ((number >> bit) & 1) == 1 }
